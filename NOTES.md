@@ -1,0 +1,13 @@
+# Notes
+
+## Open questions
+- The spec doesn't say what happens past the planned capacity. The filter keeps taking labels, since refusing one would lose a redirection, and its false alarm rate rises above the target.
+- The spec doesn't say whether `rr1` and `RR1` are one label. Labels are compared byte for byte, so the caller has to spell a label the same way when it's added and when it's checked.
+
+## Rules that must always hold
+1. A label that was added is always reported as possibly present, whatever is added after it.
+2. Up to the planned capacity, the false alarm rate stays near or below the target.
+3. A saved filter gives the same answers when it's loaded.
+4. A truncated or damaged saved filter is refused, and never crashes the program that loads it.
+5. Adding or checking a label touches one block of 64 bytes, and allocates nothing.
+6. Ten million labels and fifty million queries take seconds.
