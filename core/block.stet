@@ -8,7 +8,8 @@ import splitmix
 must not panic
 
 pub const bits = 512
-pub const words = 16
+pub const bytes = bits / 8
+pub const words = bits / 32
 
 // More probes than this would only overfill a block, at any rate that a 64-bit hash can reach.
 pub const max_probes = 32

@@ -1,0 +1,68 @@
+fn label(number: Int) -> Text { "RR{number.zero_pad(9)}GB" }
+
+// Returns a filter that's at its capacity, with the labels from `first` on.
+fn full_filter(capacity: Size, rate: F64, first: Int = 0) -> Filter {
+  var filter = Filter.new(capacity, rate)
+  for number in first..first + capacity { filter.add(label(number)) }
+  filter
+}
+
+type Digits = Int where 1 <= it <= 9
+
+test "a label that was added is never missed" (
+  labels: List<List<u8>>,
+  capacity: u8,
+  digits: Digits,
+) {
+  var filter = Filter.new(capacity, F64(0.1).powi(digits))
+  for i, added in labels {
+    filter.add(added)
+    expect labels[..i + 1].all(earlier => filter.might_contain(earlier))
+  }
+}
+
+test "an empty filter rules out everything" (any_label: List<u8>) {
+  expect not Filter.new(100, 0.5).might_contain(any_label)
+}
+
+test "an overfull filter misses nothing, and shows that it's overfull" {
+  var filter = Filter.new(500, 0.01)
+  for number in 0..2000 { filter.add(label(number)) }
+  for number in 0..2000 { expect filter.might_contain(label(number)) }
+  expect filter.current_false_alarm_rate() > 0.3
+}
+
+test "a full filter's false alarms are near the target, and as common as it says" {
+  set_time_limit(120s)
+  rate = each(0.9, 0.3, 0.03, 0.003)
+  filter = full_filter(20_000, rate)
+  var alarms = 0
+  for number in 20_000..120_000 { alarms += Int(filter.might_contain(label(number))) }
+
+  // The count may stray by four standard deviations. A rate far below the target would waste room.
+  expected = filter.current_false_alarm_rate() * 100_000.0
+  expect (F64(alarms) - expected).abs() <= 4.0 * expected.sqrt()
+  expect 0.75 * rate <= filter.current_false_alarm_rate() <= rate
+}
+
+// A few blocks can't even out each other's luck, which is what the safety margin is for.
+test "small filters are seldom over the target" {
+  set_time_limit(120s)
+  (capacity, rate) = each((10, 0.1), (45, 0.01), (300, 0.01), (300, 0.0001))
+  rates =
+    List.filled_by(100, i => full_filter(capacity, rate, i * capacity).current_false_alarm_rate())
+  expect rates.count(actual => actual > rate) <= 5
+  expect rates.all(actual => actual <= 2.0 * rate)
+}
+
+test "a filter takes the memory that was foretold" {
+  filter = Filter.new(1000, 0.01)
+  expect filter.size_in_bytes() == 22 * 64 and filter.probes == 5
+  expect bytes_needed(1000, 0.01) == 22 * 64
+}
+
+test "an impossible plan is refused" {
+  expect Filter.new(10, each(0.0, 1.0, -0.5, 2.0, F64.nan(), F64.infinity())) fails :bad_rate
+  expect Filter.new(10, 1e-30) fails :out_of_reach
+  expect Filter.new(1 << 56, 0.01) fails :out_of_reach
+}
