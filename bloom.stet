@@ -64,6 +64,42 @@ pub simd fn Filter.might_contain(self, label: [u8]) -> Bool {
   block.has(@blocks[block_index(hashed, @blocks.size)], hashed, @probes)
 }
 
+// A label's hash, for the calls that take many labels at once. It suits any filter.
+pub type Fingerprint { hashed: u64 }
+
+pub inline fn Fingerprint.of(label: [u8]) -> Fingerprint { Fingerprint { hashed: hash.of(label) } }
+
+// A large filter's time goes on waiting for memory, so a batch fetches this many blocks ahead.
+const lookahead = 32
+
+// Adds each label, as `add` would, but faster.
+pub simd fn Filter.add_each(edit self, labels: [Fingerprint]) {
+  claim never allocates
+
+  for i in 0..min(lookahead, labels.size) { prefetch(@blocks, labels[i]) }
+  for i, label in labels {
+    if i + lookahead < labels.size { prefetch(@blocks, labels[i + lookahead]) }
+    block.add(edit @blocks[block_index(label.hashed, @blocks.size)], label.hashed, @probes)
+  }
+}
+
+// Sets each answer to what `might_contain` would return for that label, but faster. A batch of a
+// few hundred is enough.
+pub simd fn Filter.might_contain_each(self, labels: [Fingerprint], edit answers: [Bool]) {
+  require answers.size == labels.size
+  claim never allocates
+
+  for i in 0..min(lookahead, labels.size) { prefetch(@blocks, labels[i]) }
+  for i, label in labels {
+    if i + lookahead < labels.size { prefetch(@blocks, labels[i + lookahead]) }
+    answers[i] = block.has(@blocks[block_index(label.hashed, @blocks.size)], label.hashed, @probes)
+  }
+}
+
+inline fn prefetch(blocks: [Block], label: Fingerprint) {
+  blocks.prefetch(block_index(label.hashed, blocks.size))
+}
+
 // Scales a hash down to one of `count` blocks, without a division.
 inline fn block_index(hashed: u64, count: Size) -> Size { Int(hashed.mul_high(u64(count))) }
 

@@ -66,3 +66,17 @@ test "an impossible plan is refused" {
   expect Filter.new(10, 1e-30) fails :out_of_reach
   expect Filter.new(1 << 56, 0.01) fails :out_of_reach
 }
+
+test "a batch does what its labels would do one at a time" {
+  size = each(0, 1, lookahead - 1, lookahead, lookahead + 1, 300)
+  rate = each(0.2, 1e-6)
+  var filter = Filter.new(size, rate)
+  filter.add_each(List.filled_by(size, number => Fingerprint.of(label(number))))
+  expect filter == full_filter(size, rate)
+
+  // Half of these were added. The answers start out stale, as in a buffer that's reused.
+  asked = List.filled_by(size, i => label(2 * i))
+  var answers = List.filled(size, each(false, true))
+  filter.might_contain_each(asked.map(one => Fingerprint.of(one)), edit answers)
+  expect answers == asked.map(one => filter.might_contain(one))
+}
