@@ -11,10 +11,14 @@ pub module
 
 import ./core/block { Block }
 import ./core/hash
+import ./core/saved
 import ./core/sizing { Shape }
 
 // How many bits each label sets, from 1 to 32.
 pub type Probes = block.Probes
+
+// Why a saved filter was refused.
+pub type LoadError = saved.LoadError
 
 // Why no filter could be planned.
 pub type PlanError = bad_rate | out_of_reach
@@ -112,4 +116,13 @@ pub fn Filter.current_false_alarm_rate(self) -> F64 {
   var total = 0.0
   for one in @blocks { total += block.match_rate(one, @probes) }
   total / F64(@blocks.size)
+}
+
+// Returns the filter's saved form, which is the same on every machine.
+pub fn Filter.to_bytes(self) -> List<u8> { saved.encode(@blocks, @probes) }
+
+// Loads what `to_bytes` returned. A checksum catches accidental damage, but not deliberate edits.
+pub fn Filter.from_bytes(input: [u8]) -> Filter fails LoadError {
+  (blocks, probes) = saved.decode(input)
+  Filter { blocks, probes }
 }

@@ -1,3 +1,6 @@
+import codec
+import crc
+
 fn label(number: Int) -> Text { "RR{number.zero_pad(9)}GB" }
 
 // Returns a filter that's at its capacity, with the labels from `first` on.
@@ -79,4 +82,81 @@ test "a batch does what its labels would do one at a time" {
   var answers = List.filled(size, each(false, true))
   filter.might_contain_each(asked.map(one => Fingerprint.of(one)), edit answers)
   expect answers == asked.map(one => filter.might_contain(one))
+}
+
+test "a loaded filter is the one that was saved" (
+  labels: List<List<u8>>,
+  capacity: u8,
+  digits: Digits,
+) {
+  var filter = Filter.new(capacity, F64(0.1).powi(digits))
+  for added in labels { filter.add(added) }
+  loaded = Filter.from_bytes(filter.to_bytes())
+  expect loaded == filter
+  expect labels.all(added => loaded.might_contain(added))
+}
+
+// A separate program wrote these bytes. If this test breaks, filters that users have saved would
+// miss labels, so the format needs a new version.
+test "version 1 of the saved form never changes" {
+  lines = [
+    "42424c4d010020000200000000000000",
+    "00028020202c0000102020010000006404008811060011030040218000000100",
+    "0050040404000000b02000021008408000008020141201010000000408c04400",
+    "29804040000000000201000a0200500008400004100804110000920400020040",
+    "180008000000000004022402101502010800060800880084090420204c800009",
+    "2c62e55c8493011b",
+  ]
+
+  golden = codec.from_hex(lines.join("")) else panic("bad hex")
+  var filter = Filter { blocks: [block.empty, block.empty], probes: 32 }
+  for number in 0..4 { filter.add(label(number)) }
+  expect filter.to_bytes() == golden
+  expect Filter.from_bytes(golden) == filter
+}
+
+test "a saved filter that's cut short anywhere, or has more after it, is refused" {
+  whole = full_filter(100, 0.01).to_bytes()
+  for size in 0..whole.size { expect Filter.from_bytes(whole[..size]) fails :truncated }
+  expect Filter.from_bytes(whole + [u8(0)]) fails :damaged
+}
+
+test "a saved filter with any bit flipped is refused" {
+  whole = full_filter(100, 0.01).to_bytes()
+  for bit in 0..8 * whole.size {
+    var flipped = copy whole
+    flipped[bit / 8] ^= u8(1) << (bit % 8)
+    expect Filter.from_bytes(flipped) fails _
+  }
+}
+
+test "a saved filter with a block wiped, or two swapped, is refused" {
+  whole = full_filter(100, 0.01).to_bytes()
+  expect Filter.from_bytes(concat([whole[..16], [u8(0); 64], whole[80..]])) fails :damaged
+  expect Filter.from_bytes(concat([
+    whole[..16],
+    whole[80..144],
+    whole[16..80],
+    whole[144..],
+  ])) fails :damaged
+}
+
+// Returns a saved form with a correct checksum, whatever its header says.
+fn forged(version: u16, probes: u16, count: u64, real_count: Size) -> List<u8> {
+  var output = concat(["BBLM", version.le_bytes(), probes.le_bytes(), count.le_bytes()])
+  output.grow_by(64 * real_count, 0)
+  output.put_le64(crc.crc64(0, output))
+  output
+}
+
+test "an impossible header is refused, even with the right checksum" {
+  expect Filter.from_bytes(forged(1, 5, 1, 1)).probes == 5
+  expect Filter.from_bytes(forged(2, 5, 1, 1)) fails :unknown_version(2)
+  expect Filter.from_bytes(forged(1, each(0, 33), 1, 1)) fails :damaged
+  expect Filter.from_bytes(forged(1, 5, 0, 0)) fails :damaged
+  expect Filter.from_bytes(forged(1, 5, 1 << 40, 1)) fails :truncated
+
+  // This count would pass for 1 if its size in bytes wrapped around.
+  expect Filter.from_bytes(forged(1, 5, (1 << 58) + 1, 1)) fails :damaged
+  expect Filter.from_bytes("RR123456785GB") fails :not_a_filter
 }
