@@ -35,6 +35,11 @@ PlanError is Shown {
 pub type Filter { blocks: List<Block>, pub readonly probes: Probes }
   where 1 <= blocks.size <= sizing.max_blocks
 
+// Whether the filter reports a label as possibly present.
+pub spec fn Filter.reports(self, label: Fingerprint) -> Bool {
+  block.holds(@blocks[block_index(label.hashed, @blocks.size)], label.hashed, @probes)
+}
+
 // Makes an empty filter that keeps to a false alarm rate, such as 0.01 for 1%, until it holds
 // `capacity` different labels. It takes all of its memory now.
 pub fn Filter.new(capacity: Size, false_alarm_rate: F64) -> Filter fails PlanError {
@@ -54,6 +59,11 @@ fn plan(capacity: Size, false_alarm_rate: F64) -> Shape fails PlanError {
 
 // Adds a label. Past the filter's capacity this still works, but false alarms grow more common.
 pub fn Filter.add(edit self, label: [u8]) {
+  claim @reports(Fingerprint.of(label))
+  claim every other: Fingerprint {
+    if (old self).reports(other) { @reports(other) }
+  }
+
   claim never allocates
 
   hashed = hash.of(label)
@@ -62,6 +72,7 @@ pub fn Filter.add(edit self, label: [u8]) {
 
 // Returns false only if the label was never added.
 pub simd fn Filter.might_contain(self, label: [u8]) -> Bool {
+  claim result == @reports(Fingerprint.of(label))
   claim never allocates
 
   hashed = hash.of(label)
@@ -78,6 +89,11 @@ const lookahead = 32
 
 // Adds each label, as `add` would, but faster.
 pub simd fn Filter.add_each(edit self, labels: [Fingerprint]) {
+  claim every label in labels { @reports(label) }
+  claim every other: Fingerprint {
+    if (old self).reports(other) { @reports(other) }
+  }
+
   claim never allocates
 
   for i in 0..min(lookahead, labels.size) { prefetch(@blocks, labels[i]) }
@@ -91,6 +107,7 @@ pub simd fn Filter.add_each(edit self, labels: [Fingerprint]) {
 // few hundred is enough.
 pub simd fn Filter.might_contain_each(self, labels: [Fingerprint], edit answers: [Bool]) {
   require answers.size == labels.size
+  claim every i, label in labels { answers[i] == @reports(label) }
   claim never allocates
 
   for i in 0..min(lookahead, labels.size) { prefetch(@blocks, labels[i]) }

@@ -41,19 +41,52 @@ inline fn position(hash: u64, probe: Int) -> u32 {
   (low +% high) >> 23
 }
 
-// Sets each of the hash's bits.
-pub inline fn add(edit block: Block, hash: u64, probes: Probes) {
-  for probe in 0..probes {
-    at = position(hash, probe)
-    block[Int(at >> 5)] |= u32(1) << Int(at & 31)
+spec fn is_set(block: Block, at: u32) -> Bool {
+  at < bits and (block[Int(at >> 5)] >> Int(at & 31)) & 1 == 1
+}
+
+// Whether all of the hash's bits are set.
+pub spec fn holds(block: Block, hash: u64, probes: Int) -> Bool {
+  every probe in 0..max_probes {
+    if probe < probes { is_set(block, position(hash, probe)) }
   }
 }
 
-// Returns whether all of the hash's bits are set. In a `simd fn`, this is vector code.
+// Sets each of the hash's bits.
+pub inline fn add(edit block: Block, hash: u64, probes: Probes) {
+  claim holds(block, hash, probes)
+  claim every other: u64 {
+    if holds(old block, other, probes) { holds(block, other, probes) }
+  }
+
+  for probe in 0..probes {
+    invariant holds(block, hash, probe)
+    invariant every at: u32 {
+      if is_set(old block, at) { is_set(block, at) }
+    }
+
+    set(edit block, position(hash, probe))
+  }
+}
+
+inline fn set(edit block: Block, at: u32) {
+  require at < bits
+  claim every other: u32 {
+    is_set(block, other) == (other == at or is_set(old block, other))
+  }
+
+  block[Int(at >> 5)] |= u32(1) << Int(at & 31)
+}
+
+// In a `simd fn`, this is vector code.
 pub inline fn has(block: Block, hash: u64, probes: Probes) -> Bool {
+  claim result == holds(block, hash, probes)
+
   // Most filters make no more than eight probes, and in the rest few labels get past those.
   if not has_eight(block, hash, 0, probes) { return false }
   for first in lanes..probes by lanes {
+    invariant holds(block, hash, min(first, probes))
+
     if not has_eight(block, hash, first, probes) { return false }
   }
 
@@ -63,6 +96,9 @@ pub inline fn has(block: Block, hash: u64, probes: Probes) -> Bool {
 // Makes the eight probes that start at `first`, and ignores any that are past the last.
 inline fn has_eight(block: Block, hash: u64, first: Int, probes: Probes) -> Bool {
   require 0 <= first <= max_probes - lanes
+  claim result == every probe in first..first + lanes {
+    if probe < probes { is_set(block, position(hash, probe)) }
+  }
 
   // A shuffle can only choose among eight words, so each probe reads both halves of the block and
   // keeps one. Indexing the whole block instead would make the compiler load one lane at a time.
@@ -70,13 +106,23 @@ inline fn has_eight(block: Block, hash: u64, first: Int, probes: Probes) -> Bool
   var from_front = [u32(0); lanes], from_back = [u32(0); lanes]
   for i in 0..lanes { front[i] = block[i] }
   for i in 0..lanes { back[i] = block[lanes + i] }
-  for i in 0..lanes { at[i] = position(hash, first + i) }
+  for i in 0..lanes {
+    invariant every done in 0..i { at[done] == position(hash, first + done) }
+
+    at[i] = position(hash, first + i)
+  }
+
   for i in 0..lanes { from_front[i] = front[Int((at[i] >> 5) & 7)] }
   for i in 0..lanes { from_back[i] = back[Int((at[i] >> 5) & 7)] }
 
   var missing = u32(0)
   for i in 0..lanes {
+    invariant (missing == 0) == every done in 0..i {
+      if first + done < probes { is_set(block, at[done]) }
+    }
+
     word = if at[i] < bits / 2 { from_front[i] } else { from_back[i] }
+    prove word == block[Int(at[i] >> 5)]
     is_clear = (~word >> Int(at[i] & 31)) & 1
     missing |= if u32(first + i) < u32(probes) { is_clear } else { 0 }
   }
