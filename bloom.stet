@@ -135,11 +135,29 @@ pub fn Filter.current_false_alarm_rate(self) -> F64 {
   total / F64(@blocks.size)
 }
 
+pub spec fn Filter.is_saved_as(self, input: [u8]) -> Bool { saved.stores(input, @blocks, @probes) }
+
+// Two filters that have the same saved form are the same.
+pub proof fn same_if_saved_alike(first: Filter, second: Filter, input: [u8]) {
+  require first.is_saved_as(input), second.is_saved_as(input)
+  claim identical(first, second)
+
+  saved.is_unambiguous(input, first.blocks, second.blocks, first.probes)
+}
+
 // Returns the filter's saved form, which is the same on every machine.
-pub fn Filter.to_bytes(self) -> List<u8> { saved.encode(@blocks, @probes) }
+pub fn Filter.to_bytes(self) -> List<u8> {
+  claim @is_saved_as(result)
+
+  saved.encode(@blocks, @probes)
+}
 
 // Loads what `to_bytes` returned. A checksum catches accidental damage, but not deliberate edits.
 pub fn Filter.from_bytes(input: [u8]) -> Filter fails LoadError {
+  claim never panics
+  claim succeeds == saved.is_intact(input)
+  claim if succeeds { result.is_saved_as(input) }
+
   (blocks, probes) = saved.decode(input)
   Filter { blocks, probes }
 }

@@ -25,3 +25,23 @@ pub fn is_never_missed(
   filter.might_contain_each([Fingerprint.of(label)], edit answers)
   filter.might_contain(label) and answers[0]
 }
+
+// A saved filter always loads, and then gives the same answer for every label.
+pub fn loads_with_the_same_answers(filter: Filter, label: [u8]) -> Bool {
+  claim succeeds and result
+
+  whole = filter.to_bytes()
+  loaded = Filter.from_bytes(whole)
+  proof bloom.same_if_saved_alike(filter, loaded, whole)
+  loaded.might_contain(label) == filter.might_contain(label)
+}
+
+// A saved filter that has lost any of its end is refused.
+pub fn is_refused_if_cut(filter: Filter, kept: Size) -> Bool {
+  claim result
+
+  whole = filter.to_bytes()
+  if kept >= whole.size { return true }
+  _ = Filter.from_bytes(whole[..kept]) catch _ { return true }
+  false
+}

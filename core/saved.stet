@@ -30,8 +30,42 @@ LoadError is Shown {
   }
 }
 
+// Whether the bytes have a possible header, the size that it gives, and the right checksum.
+pub spec fn is_intact(input: [u8]) -> Bool {
+  if input.size < 24 { return false }
+  count = Int(input.load_le64(8))
+  input.starts_with("BBLM")
+    and input.load_le16(4) == 1
+    and 1 <= input.load_le16(6) <= 32
+    and 1 <= count <= 1 << 41
+    and input.size == 24 + 64 * count
+    and input.load_le64(input.size - 8) == crc.crc64_of(0, input[..input.size - 8])
+}
+
+// Whether the bytes are the saved form of these blocks and probes.
+pub spec fn stores(input: [u8], blocks: [Block], probes: Int) -> Bool {
+  is_intact(input)
+    and input.load_le16(6) == probes
+    and input.load_le64(8) == blocks.size
+    and every n in 0..16 * blocks.size { input.load_le32(16 + 4 * n) == blocks[n / 16][n % 16] }
+}
+
+// A saved form stands for only one list of blocks.
+pub proof fn is_unambiguous(input: [u8], first: [Block], second: [Block], probes: Int) {
+  require stores(input, first, probes), stores(input, second, probes)
+  claim first == second
+
+  prove every index in 0..first.size { first[index] == second[index] } by {
+    prove every i in 0..16 { first[index][i] == second[index][i] } by {
+      prove input.load_le32(16 + 4 * (16 * index + i)) == first[index][i]
+      prove input.load_le32(16 + 4 * (16 * index + i)) == second[index][i]
+    }
+  }
+}
+
 pub fn encode(blocks: [Block], probes: Probes) -> List<u8> {
   require 1 <= blocks.size <= sizing.max_blocks
+  claim stores(result, blocks, probes)
 
   end = header_size + blocks.size * block.bytes
   var output = List.filled(end + checksum_size, u8(0))
@@ -39,8 +73,12 @@ pub fn encode(blocks: [Block], probes: Probes) -> List<u8> {
   output.store_le16(4, version)
   output.store_le16(6, u16(probes))
   output.store_le64(8, u64(blocks.size))
-  for index, one in blocks {
-    for i, word in one { output.store_le32(word_offset(index, i), word) }
+  spec header = output[..header_size]
+  for n in 0..blocks.size * block.words {
+    invariant output.size == end + checksum_size and output[..header_size] == header
+    invariant every m in 0..n { output.load_le32(16 + 4 * m) == blocks[m / 16][m % 16] }
+
+    output.store_le32(header_size + 4 * n, blocks[n / block.words][n % block.words])
   }
 
   output.store_le64(end, crc.crc64(0, output[..end]))
@@ -49,6 +87,8 @@ pub fn encode(blocks: [Block], probes: Probes) -> List<u8> {
 
 pub fn decode(input: [u8]) -> (List<Block>, Probes) fails LoadError {
   claim never panics
+  claim succeeds == is_intact(input)
+  claim if succeeds { stores(input, result.0, result.1) }
 
   if not input.starts_with(magic) and not magic.bytes.starts_with(input) { fail :not_a_filter }
   if input.size < header_size + checksum_size { fail :truncated }
@@ -64,16 +104,12 @@ pub fn decode(input: [u8]) -> (List<Block>, Probes) fails LoadError {
   if input.load_le64(end) != crc.crc64(0, input[..end]) { fail :damaged }
 
   var blocks = List.filled(Int(count), block.empty)
-  for index in 0..Int(count) {
-    for i in 0..block.words { blocks[index][i] = input.load_le32(word_offset(index, i)) }
+  for n in 0..Int(count) * block.words {
+    invariant blocks.size == count
+    invariant every m in 0..n { input.load_le32(16 + 4 * m) == blocks[m / 16][m % 16] }
+
+    blocks[n / block.words][n % block.words] = input.load_le32(header_size + 4 * n)
   }
 
   (blocks, probes)
-}
-
-// Returns where a word of a block is in the saved form.
-inline fn word_offset(index: Int, word: Int) -> Size {
-  require 0 <= index < sizing.max_blocks, 0 <= word < block.words
-
-  header_size + index * block.bytes + word * 4
 }
