@@ -61,6 +61,8 @@ pub inline fn add(edit block: Block, hash: u64, probes: Probes) {
 
   for probe in 0..probes {
     invariant holds(block, hash, probe)
+
+    // No bit is ever cleared, which is why earlier labels are still found.
     invariant every at: u32 {
       if is_set(old block, at) { is_set(block, at) }
     }

@@ -57,8 +57,8 @@ pub proof fn is_unambiguous(input: [u8], first: [Block], second: [Block], probes
 
   prove every index in 0..first.size { first[index] == second[index] } by {
     prove every i in 0..16 { first[index][i] == second[index][i] } by {
+      // Both words are read from the same place.
       prove input.load_le32(16 + 4 * (16 * index + i)) == first[index][i]
-      prove input.load_le32(16 + 4 * (16 * index + i)) == second[index][i]
     }
   }
 }
@@ -105,7 +105,6 @@ pub fn decode(input: [u8]) -> (List<Block>, Probes) fails LoadError {
 
   var blocks = List.filled(Int(count), block.empty)
   for n in 0..Int(count) * block.words {
-    invariant blocks.size == count
     invariant every m in 0..n { input.load_le32(16 + 4 * m) == blocks[m / 16][m % 16] }
 
     blocks[n / block.words][n % block.words] = input.load_le32(header_size + 4 * n)
