@@ -1,2 +1,70 @@
 # bloom
-A blocked Bloom filter, which lets a parcel sorter rule out nearly every label before it asks the slow redirection register. SPEC.md describes it, and NOTES.md has its rules.
+A blocked Bloom filter, which lets a parcel sorter rule out nearly every label before it asks the slow redirection register. You say how many labels to expect and how many false alarms you can bear, and it chooses its own size. A label's hash picks one block of 64 bytes, the size of a cache line, and all of its bits are set or tested there.
+
+Add it to your project with `stet add PATH_TO_THIS_FOLDER parcels/bloom`, and then:
+
+```stet
+import parcels/bloom { Filter, Fingerprint }
+
+fn main() {
+  var redirected = Filter.new(capacity: 1_000_000, false_alarm_rate: 0.01)
+  redirected.add("RR123456785GB")
+  saved = redirected.to_bytes()  // Write these to a file, or send them to the sorter.
+
+  // This fails if the bytes are truncated or damaged.
+  filter = Filter.from_bytes(saved)
+  if filter.might_contain("RR123456785GB") { Console.print("Ask the register.") }
+
+  // With many labels at hand, a batch is several times faster.
+  labels = ["RR123456785GB", "RR000000014GB"]
+  var answers = List.filled(labels.size, false)
+  filter.might_contain_each(labels.map(label => Fingerprint.of(label)), edit answers)
+  Console.print("{answers}")  // [true, false]
+}
+```
+
+demo/main.stet is a longer example. Build it with `stet build demo/main.stet -o tmp/demo`, and run `tmp/demo`.
+
+| Call | What it does |
+|-|-|
+| `Filter.new(capacity, false_alarm_rate)` | Makes an empty filter. It fails with `:bad_rate` unless the rate is between 0 and 1, and with `:out_of_reach` if no filter could meet it. |
+| `bytes_needed(capacity, false_alarm_rate)` | Says how much memory that would take, without taking it. |
+| `add(label)` | Adds a label, which is any text or bytes. Labels can't be removed. |
+| `might_contain(label)` | Returns false only if the label was never added. |
+| `add_each(fingerprints)`, `might_contain_each(fingerprints, edit answers)` | Do the same for a batch. `answers` has to be as long as the batch. |
+| `to_bytes()`, `Filter.from_bytes(bytes)` | Save and load. Loading fails with `:not_a_filter`, `:unknown_version`, `:truncated` or `:damaged`. core/saved.stet describes the format. |
+| `size_in_bytes()`, `probes` | The size that was chosen, and how many bits each label sets. |
+| `current_false_alarm_rate()` | The rate that the bits now set will give, which shows when a filter is overfull. |
+
+The hash and the checksum have no secret. They won't stop someone who crafts labels to cause false alarms, or who edits a saved filter on purpose.
+
+## Size and speed
+Some blocks get more labels than others, so the textbook size would give too many false alarms. core/sizing.stet works out the rate from the chance of each load, and adds a margin for an unlucky set of labels.
+
+bench/main.stet adds ten million labels of 13 bytes, and asks about fifty million others. These times are from one core of a 2.7 GHz virtual server with AVX2. They include making the labels, and vary by about a factor of two from run to run.
+
+| Target | Bits a label | Probes | Measured rate | Adding, in batches | Queries, in batches | Queries, singly |
+|-|-|-|-|-|-|-|
+| 1% | 9.9 | 6 | 0.997% | 0.1 s | 0.5 s | 1.7 s |
+| 0.01% | 22.1 | 12 | 0.0098% | 0.2 s | 0.7 s | 3.8 s |
+| 1 in a million | 38.9 | 16 | 62 alarms, where chance gives 50 ± 7 | 0.3 s | 0.6 s | 2.4 s |
+
+Single queries in a loop overlap their waits for memory. One that can't, as when its label was only just written, took about 200 ns.
+
+Stet has no way to ask for aligned memory. In the lists that were measured, blocks started on a cache line whenever there were more than a few kilobytes of them. In a smaller filter a block may lie across two.
+
+## What's proved
+- A label that was added is reported as possibly present, singly or in a batch, whatever is added after it, and even past the capacity.
+- A batch of queries gives the same answers as single ones.
+- A saved filter always loads, and gives the same answer for every label.
+- A saved filter that has lost any of its end is refused.
+- Loading accepts exactly the inputs that have a possible header, the size that it gives and a matching CRC-64. No input makes it panic.
+- Adding and checking labels allocate nothing.
+
+proved.stet has the rules that span several calls. The proofs are about the calls that return: that a hash's block is inside the filter is checked on every call.
+
+## What's only tested
+- **The false alarm rate.** A filter that said "possibly" to everything would meet the proofs. The sizing is compared with a separate calculation, and the rate is measured at full size. It's a matter of chance, so a few small filters in a hundred may end up over their target.
+- **That damage changes the checksum.** The tests flip each bit of a saved filter, and wipe and swap blocks. Random damage gets past a CRC-64 about once in 10^19 times.
+- **That the hash and the format stay the same,** so that a later build can load today's files. They're compared with bytes that a separate program wrote.
+- **The speed,** by test/full_size.sh, which runs the benchmark.
