@@ -9,7 +9,7 @@
 
 pub module
 
-import ./core/block { Block }
+import ./core/block { Block, Prober }
 import ./core/hash
 import ./core/saved
 import ./core/sizing { Shape }
@@ -32,8 +32,14 @@ PlanError is Shown {
   }
 }
 
-pub type Filter { blocks: List<Block>, pub readonly probes: Probes }
-  where 1 <= blocks.size <= sizing.max_blocks
+pub type Filter { blocks: List<Block>, pub readonly probes: Probes, prober: Prober }
+  where 1 <= blocks.size <= sizing.max_blocks, prober.probes == probes
+
+fn Filter.of(take blocks: List<Block>, probes: Probes) -> Filter {
+  require 1 <= blocks.size <= sizing.max_blocks
+
+  Filter { blocks, probes, prober: Prober.new(probes) }
+}
 
 // Whether the filter reports a label as possibly present.
 pub spec fn Filter.reports(self, label: Fingerprint) -> Bool {
@@ -44,7 +50,7 @@ pub spec fn Filter.reports(self, label: Fingerprint) -> Bool {
 // `capacity` different labels. It takes all of its memory now.
 pub fn Filter.new(capacity: Size, false_alarm_rate: F64) -> Filter fails PlanError {
   shape = plan(capacity, false_alarm_rate)
-  Filter { blocks: List.filled(shape.blocks, block.empty), probes: shape.probes }
+  Filter.of(List.filled(shape.blocks, block.empty), shape.probes)
 }
 
 // Returns the memory that `Filter.new` would take, so that a caller can check it first.
@@ -72,11 +78,11 @@ pub fn Filter.add(edit self, label: [u8]) {
 
 // Returns false only if the label was never added.
 pub simd fn Filter.might_contain(self, label: [u8]) -> Bool {
-  claim result == @reports(Fingerprint.of(label))
+  tested claim result == @reports(Fingerprint.of(label))
   claim never allocates
 
   hashed = hash.of(label)
-  block.has(@blocks[block_index(hashed, @blocks.size)], hashed, @probes)
+  block.has(@blocks[block_index(hashed, @blocks.size)], hashed, @prober)
 }
 
 // A label's hash, for the calls that take many labels at once. It suits any filter.
@@ -85,7 +91,7 @@ pub type Fingerprint { hashed: u64 }
 pub inline fn Fingerprint.of(label: [u8]) -> Fingerprint { Fingerprint { hashed: hash.of(label) } }
 
 // A large filter's time goes on waiting for memory, so a batch fetches this many blocks ahead.
-const lookahead = 32
+const lookahead = 48
 
 // Adds each label, as `add` would, but faster.
 pub simd fn Filter.add_each(edit self, labels: [Fingerprint]) {
@@ -107,13 +113,13 @@ pub simd fn Filter.add_each(edit self, labels: [Fingerprint]) {
 // few hundred is enough.
 pub simd fn Filter.might_contain_each(self, labels: [Fingerprint], edit answers: [Bool]) {
   require answers.size == labels.size
-  claim every i, label in labels { answers[i] == @reports(label) }
+  tested claim every i, label in labels { answers[i] == @reports(label) }
   claim never allocates
 
   for i in 0..min(lookahead, labels.size) { prefetch(@blocks, labels[i]) }
   for i, label in labels {
     if i + lookahead < labels.size { prefetch(@blocks, labels[i + lookahead]) }
-    answers[i] = block.has(@blocks[block_index(label.hashed, @blocks.size)], label.hashed, @probes)
+    answers[i] = block.has(@blocks[block_index(label.hashed, @blocks.size)], label.hashed, @prober)
   }
 }
 
@@ -159,5 +165,5 @@ pub fn Filter.from_bytes(input: [u8]) -> Filter fails LoadError {
   claim if succeeds { result.is_saved_as(input) }
 
   (blocks, probes) = saved.decode(input)
-  Filter { blocks, probes }
+  Filter.of(blocks, probes)
 }

@@ -159,6 +159,6 @@ fn main() {
     var total = 0s
     for _, took in times { total += took }
     parts = times.map((part, took) => "{part} {(took / days).ms()}").join(", ")
-    io.print_error("  {(total / days).ms()} ms a day: {parts}\n")
+    io.print_error("  {(total / days).ms()} ms a day: {parts}")
   }
 }

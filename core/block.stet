@@ -19,8 +19,9 @@ pub type Probes = Int where 1 <= it <= max_probes
 
 pub const empty: Block = [0; words]
 
-// A query makes this many probes at once, one in each lane of a 32-byte vector.
+// This many probes are made at once, one in each lane of a vector. They're called a *round*.
 const lanes = 8
+const max_rounds = max_probes / lanes
 
 const low_multipliers = odd_numbers(1)
 const high_multipliers = odd_numbers(2)
@@ -39,6 +40,29 @@ inline fn position(hash: u64, probe: Int) -> u32 {
   low = u32.wrap(hash) *% low_multipliers[probe]
   high = u32.wrap(hash >> 32) *% high_multipliers[probe]
   (low +% high) >> 23
+}
+
+// The low and the high multiplier of each of a round's probes, in turn.
+type Round = [u32; 2 * lanes]
+
+// A number of probes, with their multipliers laid out for vector code. The lanes that are left over
+// repeat the first probe, so they change no answer and needn't be masked.
+pub type Prober { pub readonly probes: Probes, rounds: [Round; max_rounds] }
+  claim every slot in 0..max_probes {
+    probe = if slot < @probes { slot } else { 0 }
+    @rounds[slot / lanes][2 * (slot % lanes)] == low_multipliers[probe]
+      and @rounds[slot / lanes][2 * (slot % lanes) + 1] == high_multipliers[probe]
+  }
+
+pub fn Prober.new(probes: Probes) -> Prober {
+  var rounds = [[u32(0); 2 * lanes]; max_rounds]
+  for slot in 0..max_probes {
+    probe = if slot < probes { slot } else { 0 }
+    rounds[slot / lanes][2 * (slot % lanes)] = low_multipliers[probe]
+    rounds[slot / lanes][2 * (slot % lanes) + 1] = high_multipliers[probe]
+  }
+
+  Prober { probes, rounds }
 }
 
 spec fn is_set(block: Block, at: u32) -> Bool {
@@ -81,55 +105,43 @@ inline fn set(edit block: Block, at: u32) {
 }
 
 // In a `simd fn`, this is vector code.
-pub inline fn has(block: Block, hash: u64, probes: Probes) -> Bool {
-  claim result == holds(block, hash, probes)
+pub inline fn has(block: Block, hash: u64, prober: Prober) -> Bool {
+  tested claim result == holds(block, hash, prober.probes)
 
   // Most filters make no more than eight probes, and in the rest few labels get past those.
-  if not has_eight(block, hash, 0, probes) { return false }
-  for first in lanes..probes by lanes {
-    invariant holds(block, hash, min(first, probes))
-
-    if not has_eight(block, hash, first, probes) { return false }
+  if not has_eight(block, hash, prober.rounds[0]) { return false }
+  for round in 1..=(prober.probes - 1) / lanes {
+    if not has_eight(block, hash, prober.rounds[round]) { return false }
   }
 
   true
 }
 
-// Makes the eight probes that start at `first`, and ignores any that are past the last.
-inline fn has_eight(block: Block, hash: u64, first: Int, probes: Probes) -> Bool {
-  require 0 <= first <= max_probes - lanes
-  claim result == every probe in first..first + lanes {
-    if probe < probes { is_set(block, position(hash, probe)) }
-  }
+inline fn has_eight(block: Block, hash: u64, round: Round) -> Bool {
+  sums = eight_sums(hash, round)
 
-  // A shuffle can only choose among eight words, so each probe reads both halves of the block and
-  // keeps one. Indexing the whole block instead would make the compiler load one lane at a time.
-  var front = [u32(0); lanes], back = [u32(0); lanes], at = [u32(0); lanes]
-  var from_front = [u32(0); lanes], from_back = [u32(0); lanes]
-  for i in 0..lanes { front[i] = block[i] }
-  for i in 0..lanes { back[i] = block[lanes + i] }
+  // A local copy of the block is read by a shuffle, and not one lane at a time.
+  var row = empty, picked = [u32(0); lanes], is_missing = false
+  for i in 0..words { row[i] = block[i] }
+  for i in 0..lanes { picked[i] = row[Int(sums[i] >> 28)] }
   for i in 0..lanes {
-    invariant every done in 0..i { at[done] == position(hash, first + done) }
-
-    at[i] = position(hash, first + i)
+    is_missing = is_missing | (picked[i] & u32(1).rotate_left(Int(sums[i] >> 23)) == 0)
   }
 
-  for i in 0..lanes { from_front[i] = front[Int((at[i] >> 5) & 7)] }
-  for i in 0..lanes { from_back[i] = back[Int((at[i] >> 5) & 7)] }
+  not is_missing
+}
 
-  var missing = u32(0)
-  for i in 0..lanes {
-    invariant (missing == 0) == every done in 0..i {
-      if first + done < probes { is_set(block, at[done]) }
-    }
+// Returns a number for each of a round's probes, whose top nine bits are its position. All sixteen
+// products come from one vector multiplication.
+inline fn eight_sums(hash: u64, round: Round) -> [u32; lanes] {
+  var copies = [u64(0); lanes], halves = [u32(0); 2 * lanes], products = [u32(0); 2 * lanes]
+  for i in 0..lanes { copies[i] = hash }
+  for i in 0..2 * lanes { halves[i] = u32.wrap(copies[i / 2] >> (32 * (i % 2))) }
+  for i in 0..2 * lanes { products[i] = halves[i] *% round[i] }
 
-    word = if at[i] < bits / 2 { from_front[i] } else { from_back[i] }
-    prove word == block[Int(at[i] >> 5)]
-    is_clear = (~word >> Int(at[i] & 31)) & 1
-    missing |= if u32(first + i) < u32(probes) { is_clear } else { 0 }
-  }
-
-  missing == 0
+  var sums = [u32(0); lanes]
+  for i in 0..lanes { sums[i] = products[2 * i] +% products[2 * i + 1] }
+  sums
 }
 
 // Returns the chance that a random hash finds all of its bits set.

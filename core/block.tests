@@ -15,11 +15,11 @@ test "adding sets the hash's bits, and changes no others" (
   var block = start
   add(edit block, hash, probes)
   expect set_bits(block) == set_bits(start).union(positions(hash, probes))
-  expect has(block, hash, probes)
+  expect has(block, hash, Prober.new(probes))
 }
 
 test "a query agrees with the plain version" (block: Block, hash: u64, probes: Probes) {
-  expect has(block, hash, probes) == set_bits(block).has_all(positions(hash, probes))
+  expect has(block, hash, Prober.new(probes)) == set_bits(block).has_all(positions(hash, probes))
 }
 
 // A generated block seldom has all but one of a hash's bits.
@@ -30,7 +30,7 @@ test "a query needs each of the hash's bits, and no others" {
   for at in 0..512 {
     var block = [u32.max_value(); words]
     block[at / 32] ^= u32(1) << (at % 32)
-    expect has(block, hash, probes) == (not needed.has(at))
+    expect has(block, hash, Prober.new(probes)) == (not needed.has(at))
   }
 }
 
