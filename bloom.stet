@@ -72,7 +72,7 @@ pub fn Filter.add(edit self, label: [u8]) {
 
   claim never allocates
 
-  hashed = hash.of(label)
+  hashed = hash.of_by_size(label)
   block.add(edit @blocks[block_index(hashed, @blocks.size)], hashed, @probes)
 }
 
@@ -81,7 +81,7 @@ pub simd fn Filter.might_contain(self, label: [u8]) -> Bool {
   tested claim result == @reports(Fingerprint.of(label))
   claim never allocates
 
-  hashed = hash.of(label)
+  hashed = hash.of_by_size(label)
   block.has(@blocks[block_index(hashed, @blocks.size)], hashed, @prober)
 }
 

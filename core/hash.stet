@@ -1,47 +1,78 @@
-// Turns a label into 64 well-mixed bits, in two multiplications for a label of up to 16 bytes.
+// Turns a label into 64 well-mixed bits. plain_hash.stet defines the result, and this module has
+// two fast ways to get it, for labels whose sizes are too mixed for the processor to guess.
 //
-// Saved filters depend on these exact results, so any change here needs a new format version.
 // The hash has no secret: someone could craft labels that collide, and cause false alarms.
+
+import hint
+import ./plain_hash
 
 must not panic
 
-// The first 256 bits of the fraction of pi. None is ASCII, so text can't cancel one out and turn a
-// product into zero.
 const first_salt: u64 = 0x243f_6a88_85a3_08d3
 const second_salt: u64 = 0x1319_8a2e_0370_7344
 const third_salt: u64 = 0xa409_3822_299f_31d0
 const fourth_salt: u64 = 0x082e_fa98_ec4e_6c89
 
+// This takes the same steps for any label of 8 to 32 bytes, so it's the faster way when nothing has
+// to wait for the result.
 pub inline fn of(label: [u8]) -> u64 {
+  tested claim result == plain_hash.of(label)
+
   size = label.size
-  if size <= 16 {
-    (first, second) = short_words(label)
-    return finish(first, second ^ second_salt, size)
+  if size < 8 { return of_tiny(label) }
+
+  // A short label has no use for this, and only needs its loads to stay in bounds.
+  opening = mix(second_salt, label.load_le64(0), label.load_le64(min(8, size - 8)))
+  state = mix_middle(label, if size > 16 { opening } else { second_salt })
+  finish(label.load_le64(max(size - 16, 0)), label.load_le64(size - 8) ^ state, size)
+}
+
+// This takes the fewest instructions, at the price of a branch on the size. It's the faster way
+// when a wait for memory follows, since the processor then gets through more labels as it waits.
+pub inline fn of_by_size(label: [u8]) -> u64 {
+  tested claim result == plain_hash.of(label)
+
+  size = label.size
+  if size > 16 {
+    state = mix_middle(label, mix(second_salt, label.load_le64(0), label.load_le64(8)))
+    return finish(label.load_le64(size - 16), label.load_le64(size - 8) ^ state, size)
   }
 
-  var state = second_salt, at: Size = 0
-  while at + 16 < size {
-    state = fold(label.load_le64(at) ^ first_salt, label.load_le64(at + 8) ^ state)
+  if size < 8 { return of_tiny(label) }
+  finish(label.load_le64(0), label.load_le64(size - 8) ^ second_salt, size)
+}
+
+// Mixes in the bytes of a label that lie between its first 16 and its last 16.
+inline fn mix_middle(label: [u8], start: u64) -> u64 {
+  var state = start, at: Size = 16
+  while at + 16 < label.size {
+    hint.cold_path()
+    state = mix(state, label.load_le64(at), label.load_le64(at + 8))
     at += 16
   }
 
-  // The last 16 bytes may overlap the ones that the loop read.
-  finish(label.load_le64(size - 16), label.load_le64(size - 8) ^ state, size)
+  state
 }
 
-// Returns two words that hold every byte of a short label between them.
-inline fn short_words(label: [u8]) -> (u64, u64) {
+inline fn of_tiny(label: [u8]) -> u64 {
+  require label.size < 8
+
+  hint.cold_path()
   size = label.size
-  if size >= 8 { return (label.load_le64(0), label.load_le64(size - 8)) }
+  var first = u64(0), second = u64(0)
   if size >= 4 {
-    return (u64(label.load_le32(0)), u64(label.load_le32(size - 4)))
+    (first, second) = (u64(label.load_le32(0)), u64(label.load_le32(size - 4)))
+  } else if size > 0 {
+    (first, second) = (u64(label[0]) | (u64(label[size / 2]) << 8), u64(label[size - 1]))
   }
 
-  if size == 0 { return (0, 0) }
-  (u64(label[0]) | (u64(label[size / 2]) << 8), u64(label[size - 1]))
+  finish(first, second ^ second_salt, size)
 }
 
-// The size is mixed in after the first product, where the label's own bytes can't undo it.
+inline fn mix(state: u64, first: u64, second: u64) -> u64 {
+  fold(first ^ first_salt, second ^ state)
+}
+
 inline fn finish(first: u64, second: u64, size: Size) -> u64 {
   salted = first ^ first_salt
   fold((salted *% second) ^ third_salt ^ u64(size), salted.mul_high(second) ^ fourth_salt)

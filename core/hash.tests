@@ -10,6 +10,15 @@ test of {
   "420902109400100000000000000000000017" => 0xa00_3af0_2384_1f91
 }
 
+test "both ways give the plain hash, at every size" (seed: u64) {
+  var state = seed
+  for size in 0..=100 {
+    label = List.filled_by(size, _ => u8.wrap(splitmix.next(edit state)))
+    expect of(label) == plain_hash.of(label)
+    expect of_by_size(label) == plain_hash.of(label)
+  }
+}
+
 test "every byte of a label counts, and so does its size" {
   var seen = Set<u64>()
   for size in 0..=50 {
