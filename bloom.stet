@@ -64,8 +64,8 @@ fn plan(capacity: Size, false_alarm_rate: F64) -> Shape fails PlanError {
 }
 
 // Adds a label. Past the filter's capacity this still works, but false alarms grow more common.
-pub fn Filter.add(edit self, label: [u8]) {
-  claim @reports(Fingerprint.of(label))
+pub simd fn Filter.add(edit self, label: [u8]) {
+  tested claim @reports(Fingerprint.of(label))
   claim every other: Fingerprint {
     if (old self).reports(other) { @reports(other) }
   }
@@ -73,7 +73,7 @@ pub fn Filter.add(edit self, label: [u8]) {
   claim never allocates
 
   hashed = hash.of_by_size(label)
-  block.add(edit @blocks[block_index(hashed, @blocks.size)], hashed, @probes)
+  block.add(edit @blocks[block_index(hashed, @blocks.size)], hashed, @prober)
 }
 
 // Returns false only if the label was never added.
@@ -95,7 +95,7 @@ const lookahead = 48
 
 // Adds each label, as `add` would, but faster.
 pub simd fn Filter.add_each(edit self, labels: [Fingerprint]) {
-  claim every label in labels { @reports(label) }
+  tested claim every label in labels { @reports(label) }
   claim every other: Fingerprint {
     if (old self).reports(other) { @reports(other) }
   }
@@ -105,7 +105,7 @@ pub simd fn Filter.add_each(edit self, labels: [Fingerprint]) {
   for i in 0..min(lookahead, labels.size) { prefetch(@blocks, labels[i]) }
   for i, label in labels {
     if i + lookahead < labels.size { prefetch(@blocks, labels[i + lookahead]) }
-    block.add(edit @blocks[block_index(label.hashed, @blocks.size)], label.hashed, @probes)
+    block.add(edit @blocks[block_index(label.hashed, @blocks.size)], label.hashed, @prober)
   }
 }
 

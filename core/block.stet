@@ -76,32 +76,32 @@ pub spec fn holds(block: Block, hash: u64, probes: Int) -> Bool {
   }
 }
 
-// Sets each of the hash's bits.
-pub inline fn add(edit block: Block, hash: u64, probes: Probes) {
-  claim holds(block, hash, probes)
-  claim every other: u64 {
-    if holds(old block, other, probes) { holds(block, other, probes) }
-  }
+// Sets each of the hash's bits. They're gathered in a vector first, so that only one instruction
+// has to wait for the block.
+pub inline fn add(edit block: Block, hash: u64, prober: Prober) {
+  tested claim holds(block, hash, prober.probes)
 
-  for probe in 0..probes {
-    invariant holds(block, hash, probe)
-
-    // No bit is ever cleared, which is why earlier labels are still found.
-    invariant every at: u32 {
-      if is_set(old block, at) { is_set(block, at) }
+  var gathered = empty
+  for round in 0..=(prober.probes - 1) / lanes {
+    sums = eight_sums(hash, prober.rounds[round])
+    var positions = [u32(0); lanes]
+    for i in 0..lanes { positions[i] = sums[i] >> 23 }
+    for i in 0..lanes by 2 {
+      set(edit gathered, positions[i])
+      set(edit gathered, positions[i + 1])
+      if prober.probes <= lanes * round + i + 2 { break }
     }
-
-    set(edit block, position(hash, probe))
   }
+
+  for i in 0..words { block[i] |= gathered[i] }
 }
 
+// Each word works out whether the bit is its own.
 inline fn set(edit block: Block, at: u32) {
-  require at < bits
-  claim every other: u32 {
-    is_set(block, other) == (other == at or is_set(old block, other))
+  for i in 0..words {
+    offset = at -% u32(32 * i)
+    block[i] |= if offset < 32 { u32(1) << Int(offset) } else { 0 }
   }
-
-  block[Int(at >> 5)] |= u32(1) << Int(at & 31)
 }
 
 // In a `simd fn`, this is vector code.

@@ -13,7 +13,7 @@ test "adding sets the hash's bits, and changes no others" (
   probes: Probes,
 ) {
   var block = start
-  add(edit block, hash, probes)
+  add(edit block, hash, Prober.new(probes))
   expect set_bits(block) == set_bits(start).union(positions(hash, probes))
   expect has(block, hash, Prober.new(probes))
 }
