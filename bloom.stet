@@ -9,10 +9,11 @@
 
 pub module
 
-import ./core/block { Block, Prober }
+import ./core/block
 import ./core/hash
 import ./core/saved
 import ./core/sizing { Shape }
+import ./core/table { Table }
 
 // How many bits each label sets, from 1 to 32.
 pub type Probes = block.Probes
@@ -32,25 +33,21 @@ PlanError is Shown {
   }
 }
 
-pub type Filter { blocks: List<Block>, pub readonly probes: Probes, prober: Prober }
-  where 1 <= blocks.size <= sizing.max_blocks, prober.probes == probes
+pub type Filter { bits: Table, pub readonly probes: Probes } where probes == bits.probes()
 
-fn Filter.of(take blocks: List<Block>, probes: Probes) -> Filter {
-  require 1 <= blocks.size <= sizing.max_blocks
-
-  Filter { blocks, probes, prober: Prober.new(probes) }
+fn Filter.of(take bits: Table) -> Filter {
+  probes = bits.probes()
+  Filter { bits, probes }
 }
 
 // Whether the filter reports a label as possibly present.
-pub spec fn Filter.reports(self, label: Fingerprint) -> Bool {
-  block.holds(@blocks[block_index(label.hashed, @blocks.size)], label.hashed, @probes)
-}
+pub spec fn Filter.reports(self, label: Fingerprint) -> Bool { @bits.holds(label.hashed) }
 
 // Makes an empty filter that keeps to a false alarm rate, such as 0.01 for 1%, until it holds
 // `capacity` different labels. It takes all of its memory now.
 pub fn Filter.new(capacity: Size, false_alarm_rate: F64) -> Filter fails PlanError {
   shape = plan(capacity, false_alarm_rate)
-  Filter.of(List.filled(shape.blocks, block.empty), shape.probes)
+  Filter.of(Table.new(List.filled(shape.blocks, block.empty), shape.probes))
 }
 
 // Returns the memory that `Filter.new` would take, so that a caller can check it first.
@@ -72,8 +69,7 @@ pub simd fn Filter.add(edit self, label: [u8]) {
 
   claim never allocates
 
-  hashed = hash.of_by_size(label)
-  block.add(edit @blocks[block_index(hashed, @blocks.size)], hashed, @prober)
+  @bits.add(hash.of(label))
 }
 
 // Returns false only if the label was never added.
@@ -81,8 +77,7 @@ pub simd fn Filter.might_contain(self, label: [u8]) -> Bool {
   tested claim result == @reports(Fingerprint.of(label))
   claim never allocates
 
-  hashed = hash.of_by_size(label)
-  block.has(@blocks[block_index(hashed, @blocks.size)], hashed, @prober)
+  @bits.has(hash.of_by_size(label))
 }
 
 // A label's hash, for the calls that take many labels at once. It suits any filter.
@@ -102,10 +97,10 @@ pub simd fn Filter.add_each(edit self, labels: [Fingerprint]) {
 
   claim never allocates
 
-  for i in 0..min(lookahead, labels.size) { prefetch(@blocks, labels[i]) }
+  for i in 0..min(lookahead, labels.size) { @bits.fetch(labels[i].hashed) }
   for i, label in labels {
-    if i + lookahead < labels.size { prefetch(@blocks, labels[i + lookahead]) }
-    block.add(edit @blocks[block_index(label.hashed, @blocks.size)], label.hashed, @prober)
+    if i + lookahead < labels.size { @bits.fetch(labels[i + lookahead].hashed) }
+    @bits.add_fetched(label.hashed)
   }
 }
 
@@ -116,46 +111,39 @@ pub simd fn Filter.might_contain_each(self, labels: [Fingerprint], edit answers:
   tested claim every i, label in labels { answers[i] == @reports(label) }
   claim never allocates
 
-  for i in 0..min(lookahead, labels.size) { prefetch(@blocks, labels[i]) }
+  for i in 0..min(lookahead, labels.size) { @bits.fetch(labels[i].hashed) }
   for i, label in labels {
-    if i + lookahead < labels.size { prefetch(@blocks, labels[i + lookahead]) }
-    answers[i] = block.has(@blocks[block_index(label.hashed, @blocks.size)], label.hashed, @prober)
+    if i + lookahead < labels.size { @bits.fetch(labels[i + lookahead].hashed) }
+    answers[i] = @bits.has(label.hashed)
   }
 }
 
-inline fn prefetch(blocks: [Block], label: Fingerprint) {
-  blocks.prefetch(block_index(label.hashed, blocks.size))
-}
-
-// Scales a hash down to one of `count` blocks, without a division.
-inline fn block_index(hashed: u64, count: Size) -> Size { Int(hashed.mul_high(u64(count))) }
-
 // Returns the memory that the filter's bits take.
-pub fn Filter.size_in_bytes(self) -> Size { @blocks.size * block.bytes }
+pub fn Filter.size_in_bytes(self) -> Size { @bits.block_count() * block.bytes }
 
 // Returns the chance that a label that was never added is reported as possibly present, going by
 // the bits that are set now. It reads the whole filter. Use it to tell when one is overfull.
 pub fn Filter.current_false_alarm_rate(self) -> F64 {
   var total = 0.0
-  for one in @blocks { total += block.match_rate(one, @probes) }
-  total / F64(@blocks.size)
+  for index in 0..@bits.block_count() { total += block.match_rate(@bits.block_at(index), @probes) }
+  total / F64(@bits.block_count())
 }
 
-pub spec fn Filter.is_saved_as(self, input: [u8]) -> Bool { saved.stores(input, @blocks, @probes) }
+pub spec fn Filter.is_saved_as(self, input: [u8]) -> Bool { saved.stores(input, @bits) }
 
-// Two filters that have the same saved form are the same.
+// Two filters that have the same saved form report the same labels.
 pub proof fn same_if_saved_alike(first: Filter, second: Filter, input: [u8]) {
   require first.is_saved_as(input), second.is_saved_as(input)
-  claim identical(first, second)
+  claim every label: Fingerprint { first.reports(label) == second.reports(label) }
 
-  saved.is_unambiguous(input, first.blocks, second.blocks, first.probes)
+  saved.is_unambiguous(input, first.bits, second.bits)
 }
 
 // Returns the filter's saved form, which is the same on every machine.
 pub fn Filter.to_bytes(self) -> List<u8> {
   claim @is_saved_as(result)
 
-  saved.encode(@blocks, @probes)
+  saved.encode(@bits)
 }
 
 // Loads what `to_bytes` returned. A checksum catches accidental damage, but not deliberate edits.
@@ -164,6 +152,5 @@ pub fn Filter.from_bytes(input: [u8]) -> Filter fails LoadError {
   claim succeeds == saved.is_intact(input)
   claim if succeeds { result.is_saved_as(input) }
 
-  (blocks, probes) = saved.decode(input)
-  Filter.of(blocks, probes)
+  Filter.of(saved.decode(input))
 }

@@ -109,7 +109,7 @@ test "version 1 of the saved form never changes" {
   ]
 
   golden = codec.from_hex(lines.join("")) else panic("bad hex")
-  var filter = Filter.of([block.empty, block.empty], 32)
+  var filter = Filter.of(Table.new([block.empty, block.empty], 32))
   for number in 0..4 { filter.add(label(number)) }
   expect filter.to_bytes() == golden
   expect Filter.from_bytes(golden) == filter
@@ -159,4 +159,20 @@ test "an impossible header is refused, even with the right checksum" {
   // This count would pass for 1 if its size in bytes wrapped around.
   expect Filter.from_bytes(forged(1, 5, (1 << 58) + 1, 1)) fails :damaged
   expect Filter.from_bytes("RR123456785GB") fails :not_a_filter
+}
+
+// The newest of these labels are still in the table's backlog.
+test "a large filter is the same, and is saved the same, however its labels were added" {
+  labels = List.filled_by(each(1, 100), label)
+  fingerprints = labels.map(one => Fingerprint.of(one))
+  var singly = Filter.new(250_000, 0.01), batched = Filter.new(250_000, 0.01)
+  for one in labels { singly.add(one) }
+  batched.add_each(fingerprints)
+  expect singly != batched
+
+  var answers = List.filled(labels.size, false)
+  singly.might_contain_each(fingerprints, edit answers)
+  expect answers.all(answer => answer) and labels.all(one => singly.might_contain(one))
+  expect singly.current_false_alarm_rate() == batched.current_false_alarm_rate()
+  expect Filter.from_bytes(singly.to_bytes()) == batched
 }

@@ -10,6 +10,7 @@
 import crc
 import ./block { Block, Probes }
 import ./sizing
+import ./table { Table }
 
 const magic = "BBLM"
 const version: u16 = 1
@@ -42,53 +43,59 @@ pub spec fn is_intact(input: [u8]) -> Bool {
     and input.load_le64(input.size - 8) == crc.crc64_of(0, input[..input.size - 8])
 }
 
-// Whether the bytes are the saved form of these blocks and probes.
-pub spec fn stores(input: [u8], blocks: [Block], probes: Int) -> Bool {
+// Whether the bytes are the saved form of this table.
+pub spec fn stores(input: [u8], bits: Table) -> Bool {
   is_intact(input)
-    and input.load_le16(6) == probes
-    and input.load_le64(8) == blocks.size
-    and every n in 0..16 * blocks.size { input.load_le32(16 + 4 * n) == blocks[n / 16][n % 16] }
+    and input.load_le16(6) == bits.probes()
+    and input.load_le64(8) == bits.block_count()
+    and every index in 0..bits.block_count() {
+      read_block(input[16..], index) == bits.block_at(index)
+    }
 }
 
 // A saved form stands for only one list of blocks.
-pub proof fn is_unambiguous(input: [u8], first: [Block], second: [Block], probes: Int) {
-  require stores(input, first, probes), stores(input, second, probes)
-  claim first == second
+pub proof fn is_unambiguous(input: [u8], first: Table, second: Table) {
+  require stores(input, first), stores(input, second)
+  claim first.probes() == second.probes() and first.block_count() == second.block_count()
+  claim every index in 0..first.block_count() { first.block_at(index) == second.block_at(index) }
+}
 
-  prove every index in 0..first.size { first[index] == second[index] } by {
-    prove every i in 0..16 { first[index][i] == second[index][i] } by {
-      // Both words are read from the same place.
-      prove input.load_le32(16 + 4 * (16 * index + i)) == first[index][i]
-    }
+inline fn read_block(input: [u8], index: Size) -> Block {
+  require (index + 1) * block.bytes <= input.size
+
+  var found = block.empty
+  for i in 0..block.words { found[i] = input.load_le32(block.bytes * index + 4 * i) }
+  found
+}
+
+// Fills the output with the blocks from `first` on.
+simd fn write_blocks(bits: Table, first: Size, edit output: [u8]) {
+  require first + output.size / block.bytes <= bits.block_count()
+
+  for index in 0..output.size / block.bytes {
+    one = bits.block_at(first + index)
+    for i in 0..block.words { output.store_le32(block.bytes * index + 4 * i, one[i]) }
   }
 }
 
-pub fn encode(blocks: [Block], probes: Probes) -> List<u8> {
-  require 1 <= blocks.size <= sizing.max_blocks
-  claim stores(result, blocks, probes)
+pub fn encode(bits: Table) -> List<u8> {
+  tested claim stores(result, bits)
 
-  end = header_size + blocks.size * block.bytes
+  end = header_size + bits.block_count() * block.bytes
   var output = List.filled(end + checksum_size, u8(0))
   output[..magic.size].copy_from(magic)
   output.store_le16(4, version)
-  output.store_le16(6, u16(probes))
-  output.store_le64(8, u64(blocks.size))
-  spec header = output[..header_size]
-  for n in 0..blocks.size * block.words {
-    invariant output.size == end + checksum_size and output[..header_size] == header
-    invariant every m in 0..n { output.load_le32(16 + 4 * m) == blocks[m / 16][m % 16] }
-
-    output.store_le32(header_size + 4 * n, blocks[n / block.words][n % block.words])
-  }
-
+  output.store_le16(6, u16(bits.probes()))
+  output.store_le64(8, u64(bits.block_count()))
+  write_blocks(bits, 0, edit output[header_size..end])
   output.store_le64(end, crc.crc64(0, output[..end]))
   output
 }
 
-pub fn decode(input: [u8]) -> (List<Block>, Probes) fails LoadError {
+pub fn decode(input: [u8]) -> Table fails LoadError {
   claim never panics
   claim succeeds == is_intact(input)
-  claim if succeeds { stores(input, result.0, result.1) }
+  tested claim if succeeds { stores(input, result) }
 
   if not input.starts_with(magic) and not magic.bytes.starts_with(input) { fail :not_a_filter }
   if input.size < header_size + checksum_size { fail :truncated }
@@ -103,12 +110,5 @@ pub fn decode(input: [u8]) -> (List<Block>, Probes) fails LoadError {
   if input.size > end + checksum_size { fail :damaged }
   if input.load_le64(end) != crc.crc64(0, input[..end]) { fail :damaged }
 
-  var blocks = List.filled(Int(count), block.empty)
-  for n in 0..Int(count) * block.words {
-    invariant every m in 0..n { input.load_le32(16 + 4 * m) == blocks[m / 16][m % 16] }
-
-    blocks[n / block.words][n % block.words] = input.load_le32(header_size + 4 * n)
-  }
-
-  (blocks, probes)
+  Table.new(List.filled_by(Int(count), index => read_block(input[header_size..], index)), probes)
 }

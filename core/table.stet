@@ -1,0 +1,106 @@
+// A filter's blocks, and the latest labels that are still on their way to them.
+//
+// In a large table, setting a label's bits means a long wait for its block. So a single add only
+// asks for the block, and sets the bits of an earlier label, whose block has arrived by now. All
+// reading goes through `block_at`, which counts the labels that are waiting, so no caller can tell.
+
+import hint
+import ./block { Block, Prober, Probes }
+import ./sizing
+
+pub type Table { blocks: List<Block>, prober: Prober, backlog: Backlog? }
+  where 1 <= blocks.size <= sizing.max_blocks
+
+// This many adds take about as long as a block does to come from memory.
+const backlog_size = 16
+
+// A smaller table, of under 256 KB, stays in the cache, and has no use for a backlog.
+const backlog_from = 4096
+
+type Slot = Int where 0 <= it < backlog_size
+
+// A ring of hashes, each with the index of its block. It's always full, and starts with one hash in
+// every slot, since it does no harm to set a bit twice.
+type Backlog { hashes: [u64; backlog_size], indexes: [Size; backlog_size], oldest: Slot }
+
+inline fn Backlog.of(hash: u64, index: Size) -> Backlog {
+  Backlog { hashes: [hash; backlog_size], indexes: [index; backlog_size], oldest: 0 }
+}
+
+// Puts a hash and its index in place of the oldest, and returns those.
+inline fn Backlog.exchange(edit self, hash: u64, index: Size) -> (u64, Size) {
+  slot = @oldest
+  @oldest = (slot + 1) % backlog_size
+  (replace(edit @hashes[slot], hash), replace(edit @indexes[slot], index))
+}
+
+inline fn Backlog.has_any_for(self, index: Size) -> Bool {
+  var found = false
+  for slot in 0..backlog_size { found = found | (@indexes[slot] == index) }
+  found
+}
+
+pub fn Table.new(take blocks: List<Block>, probes: Probes) -> Table {
+  require 1 <= blocks.size <= sizing.max_blocks
+
+  Table { blocks, prober: Prober.new(probes), backlog: none }
+}
+
+pub fn Table.block_count(self) -> sizing.BlockCount { @blocks.size }
+
+pub fn Table.probes(self) -> Probes { @prober.probes }
+
+// Scales a hash down to one of the blocks, without a division.
+inline fn Table.index_of(self, hash: u64) -> Size {
+  claim result < @blocks.size
+
+  Int(hash.mul_high(u64(@blocks.size)))
+}
+
+// Returns a block as it will be when the labels that wait for it have been added.
+pub inline fn Table.block_at(self, index: Size) -> Block {
+  require index < @blocks.size
+
+  var found = @blocks[index]
+  if @backlog is some(backlog) and backlog.has_any_for(index) {
+    hint.cold_path()
+    for slot in 0..backlog_size {
+      if backlog.indexes[slot] == index { block.add(edit found, backlog.hashes[slot], @prober) }
+    }
+  }
+
+  found
+}
+
+// Whether all of the hash's bits are set.
+pub spec fn Table.holds(self, hash: u64) -> Bool {
+  block.holds(@block_at(@index_of(hash)), hash, @probes())
+}
+
+pub inline fn Table.has(self, hash: u64) -> Bool {
+  block.has(@block_at(@index_of(hash)), hash, @prober)
+}
+
+// Adds a hash without waiting for its block.
+pub inline fn Table.add(edit self, hash: u64) {
+  index = @index_of(hash)
+  @blocks.prefetch(index)
+
+  var due = (hash, index)
+  if edit @backlog is some(backlog) {
+    due = backlog.exchange(hash, index)
+  } else if @blocks.size >= backlog_from {
+    @backlog = Backlog.of(hash, index)
+  }
+
+  block.add(edit @blocks[due.1], due.0, @prober)
+}
+
+// Adds a hash whose block has been fetched already.
+pub inline fn Table.add_fetched(edit self, hash: u64) {
+  index = @index_of(hash)
+  block.add(edit @blocks[index], hash, @prober)
+}
+
+// Asks for a hash's block to be brought into the cache.
+pub inline fn Table.fetch(self, hash: u64) { @blocks.prefetch(@index_of(hash)) }
