@@ -47,7 +47,7 @@ pub spec fn Filter.reports(self, label: Fingerprint) -> Bool { @bits.holds(label
 // `capacity` different labels. It takes all of its memory now.
 pub fn Filter.new(capacity: Size, false_alarm_rate: F64) -> Filter fails PlanError {
   shape = plan(capacity, false_alarm_rate)
-  Filter.of(Table.new(List.filled(shape.blocks, block.empty), shape.probes))
+  Filter.of(Table.empty(shape.blocks, shape.probes))
 }
 
 // Returns the memory that `Filter.new` would take, so that a caller can check it first.

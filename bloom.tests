@@ -109,7 +109,7 @@ test "version 1 of the saved form never changes" {
   ]
 
   golden = codec.from_hex(lines.join("")) else panic("bad hex")
-  var filter = Filter.of(Table.new([block.empty, block.empty], 32))
+  var filter = Filter.of(Table.empty(2, 32))
   for number in 0..4 { filter.add(label(number)) }
   expect filter.to_bytes() == golden
   expect Filter.from_bytes(golden) == filter

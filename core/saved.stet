@@ -68,6 +68,11 @@ inline fn read_block(input: [u8], index: Size) -> Block {
   found
 }
 
+// Appends the blocks that the input holds.
+fn read_blocks(input: [u8], edit blocks: List<Block>) {
+  for index in 0..input.size / block.bytes { blocks.push(read_block(input, index)) }
+}
+
 // Fills the output with the blocks from `first` on.
 simd fn write_blocks(bits: Table, first: Size, edit output: [u8]) {
   require first + output.size / block.bytes <= bits.block_count()
@@ -110,5 +115,7 @@ pub fn decode(input: [u8]) -> Table fails LoadError {
   if input.size > end + checksum_size { fail :damaged }
   if input.load_le64(end) != crc.crc64(0, input[..end]) { fail :damaged }
 
-  Table.new(List.filled_by(Int(count), index => read_block(input[header_size..], index)), probes)
+  var blocks = table.room_for(Int(count))
+  read_blocks(input[header_size..end], edit blocks)
+  Table.new(blocks, probes)
 }

@@ -11,11 +11,14 @@ import ./sizing
 pub type Table { blocks: List<Block>, prober: Prober, backlog: Backlog? }
   where 1 <= blocks.size <= sizing.max_blocks
 
+// The number of blocks in a megabyte.
+const megabyte = (1 << 20) / block.bytes
+
 // This many adds take about as long as a block does to come from memory.
 const backlog_size = 16
 
-// A smaller table, of under 256 KB, stays in the cache, and has no use for a backlog.
-const backlog_from = 4096
+// A smaller table stays in the cache, and has no use for a backlog.
+const backlog_from = megabyte / 4
 
 type Slot = Int where 0 <= it < backlog_size
 
@@ -38,6 +41,25 @@ inline fn Backlog.has_any_for(self, index: Size) -> Bool {
   var found = false
   for slot in 0..backlog_size { found = found | (@indexes[slot] == index) }
   found
+}
+
+// Returns an empty list with room for this many blocks.
+//
+// Past 8 MB, a query is about a tenth faster if the blocks are in huge pages. Stet's allocator only
+// makes sure of those for a list of over 32 MB, since a smaller one may reuse pages that were
+// freed. The room that's never filled takes address space, but at most 2 MB of memory.
+pub fn room_for(count: sizing.BlockCount) -> List<Block> {
+  claim result.is_empty()
+
+  var blocks = List<Block>()
+  blocks.reserve_exact(if count > 8 * megabyte { max(count, 33 * megabyte) } else { count })
+  blocks
+}
+
+pub fn Table.empty(count: sizing.BlockCount, probes: Probes) -> Table {
+  var blocks = room_for(count)
+  blocks.grow_by(count, block.empty)
+  Table.new(blocks, probes)
 }
 
 pub fn Table.new(take blocks: List<Block>, probes: Probes) -> Table {

@@ -13,7 +13,7 @@ type Count = Int where 1 <= it <= 40
 test "a backlog changes no block and no answer" (steps: List<Step>, count: Count, probes: Probes) {
   var plain = List.filled(count, block.empty)
   add_plainly(edit plain, 0, probes)
-  var table = Table.new(List.filled(count, block.empty), probes)
+  var table = Table.empty(count, probes)
   table.backlog = Backlog.of(0, 0)
 
   for step in steps {
@@ -32,7 +32,7 @@ test "only a large table has a backlog, and its hashes are found as they pass th
   count = each(backlog_from - 1, backlog_from)
   hashes = List.filled_by(3 * backlog_size, n => splitmix.mix(u64(n)))
   var plain = List.filled(count, block.empty)
-  var table = Table.new(List.filled(count, block.empty), 12)
+  var table = Table.empty(count, 12)
   for i, hash in hashes {
     expect not table.has(hash)
     table.add(hash)
@@ -42,4 +42,9 @@ test "only a large table has a backlog, and its hashes are found as they pass th
 
   expect (table.blocks == plain) == (count < backlog_from)
   expect List.filled_by(count, index => table.block_at(index)) == plain
+}
+
+test "spare room doesn't count as blocks" {
+  count = each(1, 8 * megabyte + 1)
+  expect Table.empty(count, 6).block_count() == count
 }
