@@ -154,3 +154,25 @@ pub fn Filter.from_bytes(input: [u8]) -> Filter fails LoadError {
 
   Filter.of(saved.decode(input))
 }
+
+// `save` and `load` work on 256 KB at a time, which stays in the cache.
+const piece_blocks = 4096
+
+// Passes the saved form to `write` in pieces, and so takes half the memory that `to_bytes` does.
+//
+//     io.save_with(path, write => filter.save(write))
+pub fn Filter.save<E>(self, write: fn([u8]) fails E) fails E {
+  saved.encode_in_pieces(@bits, piece_blocks, write)
+}
+
+// Loads a saved form of `size` bytes in pieces, and so takes half the memory that `from_bytes`
+// does. `read_at` has to fill a buffer with the bytes at an offset, and return how many it got.
+// Offsets are asked for in order, and a buffer that isn't filled means that the input was
+// truncated.
+//
+//     file = io.open(path)
+//     filter = Filter.load(file.size(), (at, edit buffer) => file.read_at(at, edit buffer))
+pub fn Filter.load<E>(size: Size, read_at: fn(Size, edit [u8]) -> Int fails E) -> Filter
+    fails LoadError | E {
+  Filter.of(saved.decode_in_pieces(size, piece_blocks, read_at))
+}

@@ -1,5 +1,7 @@
 import codec
 import crc
+import io
+import system { FakeDisk }
 
 fn label(number: Int) -> Text { "RR{number.zero_pad(9)}GB" }
 
@@ -175,4 +177,23 @@ test "a large filter is the same, and is saved the same, however its labels were
   expect answers.all(answer => answer) and labels.all(one => singly.might_contain(one))
   expect singly.current_false_alarm_rate() == batched.current_false_alarm_rate()
   expect Filter.from_bytes(singly.to_bytes()) == batched
+}
+
+test "a filter is saved to a file and loaded in pieces"
+    with Fs, Disk, FileInfo, FileControl = FakeDisk.new() {
+  var filter = Filter.new(250_000, 0.01)
+  for number in 0..100 { filter.add(label(number)) }
+  io.save_with("filter", write => filter.save(write))
+  expect io.read("filter") == filter.to_bytes()
+
+  file = io.open("filter")
+  loaded = Filter.load(file.size(), (at, edit buffer) => file.read_at(at, edit buffer))
+  expect loaded == Filter.from_bytes(filter.to_bytes())
+}
+
+type Unplugged {}
+
+test "a failure to write or read reaches the caller" {
+  expect Filter.new(10, 0.01).save(_ => fail Unplugged {}) fails Unplugged {}
+  expect Filter.load(88, (_, edit _buffer) => fail Unplugged {}) fails Unplugged {}
 }

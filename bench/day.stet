@@ -2,7 +2,8 @@
 // the filter is saved and loaded, and it's asked about fifty million, half of them singly and half
 // in batches. Making up the labels isn't timed.
 //
-// The argument says how many times to run the day, and is 3 if it's left out.
+// Run it as `day [DAYS [file]]`. It repeats the day 3 times, unless DAYS says otherwise. With
+// `file`, the filter is saved and loaded in pieces, through a temporary file, and not in memory.
 
 import bloom { Filter, Fingerprint }
 import io
@@ -69,8 +70,8 @@ type Times = Map<Text, Duration>
 
 fn record(edit times: Times, part: Str, took: Duration) { times.get_or_insert(part, 0s) += took }
 
-// The office builds the filter and saves it. Half of the labels are added singly.
-fn publish(rate: F64, edit times: Times) -> List<u8> {
+// Half of the labels are added singly.
+fn build(rate: F64, edit times: Times) -> Filter {
   start = Clock.monotonic()
   var filter = Filter.new(capacity, rate)
   record(edit times, "plan", Clock.monotonic() - start)
@@ -100,18 +101,49 @@ fn publish(rate: F64, edit times: Times) -> List<u8> {
 
   record(edit times, "add singly", singly)
   record(edit times, "add in batches", in_batches)
+  filter
+}
 
-  added = Clock.monotonic()
+// The office saves the filter. It's gone before the sorter loads its own.
+fn save_to_memory(take filter: Filter, edit times: Times) -> List<u8> {
+  start = Clock.monotonic()
   saved = filter.to_bytes()
-  record(edit times, "save", Clock.monotonic() - added)
+  record(edit times, "save", Clock.monotonic() - start)
   saved
 }
 
-fn load(saved: [u8], edit times: Times) -> Filter {
+fn load_from_memory(saved: [u8], edit times: Times) -> Filter {
   start = Clock.monotonic()
   filter = Filter.from_bytes(saved)
   record(edit times, "load", Clock.monotonic() - start)
   filter
+}
+
+// The file is only scratch, so this doesn't wait for the disk.
+fn save_to_file(take filter: Filter, path: Path, edit times: Times) {
+  start = Clock.monotonic()
+  io.save_with(path, durable: false, write => filter.save(write))
+  record(edit times, "save", Clock.monotonic() - start)
+}
+
+fn load_from_file(path: Path, edit times: Times) -> Filter {
+  start = Clock.monotonic()
+  file = io.open(path)
+  filter = Filter.load(file.size(), (at, edit buffer) => file.read_at(at, edit buffer))
+  record(edit times, "load", Clock.monotonic() - start)
+  filter
+}
+
+fn sorters_filter(rate: F64, via_file: Bool, edit times: Times) -> Filter {
+  if not via_file {
+    saved = save_to_memory(build(rate, edit times), edit times)
+    return load_from_memory(saved, edit times)
+  }
+
+  io.with_temp_folder(folder => {
+    save_to_file(build(rate, edit times), "{folder}/filter", edit times)
+    load_from_file("{folder}/filter", edit times)
+  })
 }
 
 // Returns how many parcels the register would be asked about.
@@ -146,10 +178,11 @@ fn sort_parcels(filter: Filter, edit times: Times) -> Int {
 
 fn main() {
   days = Env.args().first()?.to_int() else 3
+  via_file = Env.args().get(1) is some(way) and way == "file"
   for rate in [0.01, 0.0001] {
     var times = Times(), hits = 0
     for _ in 0..days {
-      filter = load(publish(rate, edit times), edit times)
+      filter = sorters_filter(rate, via_file, edit times)
       hits = sort_parcels(filter, edit times)
     }
 

@@ -9,7 +9,7 @@
 
 import crc
 import ./block { Block, Probes }
-import ./sizing
+import ./sizing { Shape }
 import ./table { Table }
 
 const magic = "BBLM"
@@ -83,15 +83,38 @@ simd fn write_blocks(bits: Table, first: Size, edit output: [u8]) {
   }
 }
 
+fn header_of(bits: Table) -> [u8; header_size] {
+  var header = [u8(0); header_size]
+  header[..magic.size].copy_from(magic)
+  header.store_le16(4, version)
+  header.store_le16(6, u16(bits.probes()))
+  header.store_le64(8, u64(bits.block_count()))
+  header
+}
+
+// Checks the start of a saved form against its whole size, before any memory is taken for it.
+fn read_header(start: [u8], size: Size) -> Shape fails LoadError {
+  require start.size == min(size, header_size)
+
+  if not start.starts_with(magic) and not magic.bytes.starts_with(start) { fail :not_a_filter }
+  if size < header_size + checksum_size { fail :truncated }
+  if start.load_le16(4) != version { fail :unknown_version(start.load_le16(4)) }
+  probes = Probes.of(start.load_le16(6)) else fail :damaged
+
+  count = start.load_le64(8)
+  if count == 0 or count > sizing.max_blocks { fail :damaged }
+  expected = header_size + Int(count) * block.bytes + checksum_size
+  if size < expected { fail :truncated }
+  if size > expected { fail :damaged }
+  Shape { blocks: Int(count), probes }
+}
+
 pub fn encode(bits: Table) -> List<u8> {
   tested claim stores(result, bits)
 
   end = header_size + bits.block_count() * block.bytes
   var output = List.filled(end + checksum_size, u8(0))
-  output[..magic.size].copy_from(magic)
-  output.store_le16(4, version)
-  output.store_le16(6, u16(bits.probes()))
-  output.store_le64(8, u64(bits.block_count()))
+  output[..header_size].copy_from(header_of(bits))
   write_blocks(bits, 0, edit output[header_size..end])
   output.store_le64(end, crc.crc64(0, output[..end]))
   output
@@ -102,20 +125,62 @@ pub fn decode(input: [u8]) -> Table fails LoadError {
   claim succeeds == is_intact(input)
   tested claim if succeeds { stores(input, result) }
 
-  if not input.starts_with(magic) and not magic.bytes.starts_with(input) { fail :not_a_filter }
-  if input.size < header_size + checksum_size { fail :truncated }
-  if input.load_le16(4) != version { fail :unknown_version(input.load_le16(4)) }
-  probes = Probes.of(input.load_le16(6)) else fail :damaged
-
-  // The count is held against the input's size before any memory is taken for it.
-  count = input.load_le64(8)
-  if count == 0 or count > sizing.max_blocks { fail :damaged }
-  end = header_size + Int(count) * block.bytes
-  if input.size < end + checksum_size { fail :truncated }
-  if input.size > end + checksum_size { fail :damaged }
+  shape = read_header(input.first_items(header_size), input.size)
+  end = input.size - checksum_size
   if input.load_le64(end) != crc.crc64(0, input[..end]) { fail :damaged }
 
-  var blocks = table.room_for(Int(count))
+  var blocks = table.room_for(shape.blocks)
   read_blocks(input[header_size..end], edit blocks)
-  Table.new(blocks, probes)
+  Table.new(blocks, shape.probes)
+}
+
+// Passes the bytes that `encode` would return to `write`, up to `piece_blocks` blocks at a time.
+pub fn encode_in_pieces<E>(bits: Table, piece_blocks: Size, write: fn([u8]) fails E) fails E {
+  require piece_blocks >= 1
+
+  header = header_of(bits)
+  write(header)
+
+  count = bits.block_count()
+  var checksum = crc.crc64(0, header)
+  var buffer = List.filled(min(piece_blocks, count) * block.bytes, u8(0))
+  for first in 0..count by piece_blocks {
+    edit piece = buffer[..min(piece_blocks, count - first) * block.bytes]
+    write_blocks(bits, first, edit piece)
+    checksum = crc.crc64(checksum, piece)
+    write(piece)
+  }
+
+  write(checksum.le_bytes())
+}
+
+// Does what `decode` would with the `size` bytes that `read_at` gives, up to `piece_blocks` blocks
+// at a time.
+pub fn decode_in_pieces<E>(
+  size: Size,
+  piece_blocks: Size,
+  read_at: fn(Size, edit [u8]) -> Int fails E,
+) -> Table fails LoadError | E {
+  require piece_blocks >= 1
+
+  var header = List.filled(min(size, header_size), u8(0))
+  if read_at(0, edit header) != header.size { fail LoadError.truncated }
+  shape = read_header(header, size)
+
+  var checksum = crc.crc64(0, header), blocks = table.room_for(shape.blocks)
+  var buffer = List.filled(min(piece_blocks, shape.blocks) * block.bytes, u8(0))
+  for first in 0..shape.blocks by piece_blocks {
+    edit piece = buffer[..min(piece_blocks, shape.blocks - first) * block.bytes]
+    if read_at(header_size + first * block.bytes, edit piece) != piece.size {
+      fail LoadError.truncated
+    }
+
+    checksum = crc.crc64(checksum, piece)
+    read_blocks(piece, edit blocks)
+  }
+
+  var last = [u8(0); checksum_size]
+  if read_at(size - checksum_size, edit last) != checksum_size { fail LoadError.truncated }
+  if last.load_le64(0) != checksum { fail LoadError.damaged }
+  Table.new(blocks, shape.probes)
 }

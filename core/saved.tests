@@ -1,0 +1,65 @@
+type Count = Int where 1 <= it <= 9
+
+fn table_of(hashes: [u64], count: Count, probes: Probes) -> Table {
+  var bits = Table.empty(count, probes)
+  for hash in hashes { bits.add(hash) }
+  bits
+}
+
+type Outcome = loaded(Table) | refused(LoadError)
+
+fn whole_outcome(input: [u8]) -> Outcome {
+  :loaded(decode(input) catch e { return :refused(e) })
+}
+
+// The input is said to have `size` bytes, which may be more than it has.
+fn outcome_in_pieces(input: [u8], size: Size, piece_blocks: Count) -> Outcome {
+  var next = 0
+  bits = decode_in_pieces(size, piece_blocks, (at, edit buffer) => {
+    if at != next { panic("the pieces weren't asked for in order") }
+    got = input[at..].first_items(buffer.size)
+    buffer[..got.size].copy_from(got)
+    next += got.size
+    got.size
+  }) catch e {
+    return :refused(e)
+  }
+
+  :loaded(bits)
+}
+
+test "pieces of any size make the same saved form, and load the same" (
+  hashes: List<u64>,
+  count: Count,
+  probes: Probes,
+  piece_blocks: Count,
+) {
+  bits = table_of(hashes, count, probes)
+  var output = List<u8>()
+  encode_in_pieces(bits, piece_blocks, piece => output.extend(piece))
+  expect output == encode(bits)
+  expect outcome_in_pieces(output, output.size, piece_blocks) == :loaded(bits)
+}
+
+test "a cut, lengthened or damaged input is refused in pieces, for the same reason as whole" {
+  whole = encode(table_of([1 << 20, 1 << 63, u64.max_value()], 3, 6))
+  var inputs = List.filled_by(whole.size, size => copy whole[..size])
+  inputs.push(whole + [u8(0)])
+  for bit in 0..8 * whole.size {
+    var flipped = copy whole
+    flipped[bit / 8] ^= u8(1) << (bit % 8)
+    inputs.push(flipped)
+  }
+
+  for input in inputs {
+    expect whole_outcome(input) is :refused(_)
+    expect outcome_in_pieces(input, input.size, 2) == whole_outcome(input)
+  }
+}
+
+test "an input that ends before the size that was given is truncated" {
+  whole = encode(table_of([1 << 63], 3, 6))
+  for size in 0..whole.size {
+    expect outcome_in_pieces(whole[..size], whole.size, 2) == :refused(:truncated)
+  }
+}
