@@ -73,12 +73,22 @@ pub simd fn Filter.add(edit self, label: [u8]) {
 }
 
 // Returns false only if the label was never added.
-pub simd fn Filter.might_contain(self, label: [u8]) -> Bool {
+pub inline fn Filter.might_contain(self, label: [u8]) -> Bool {
   tested claim result == @reports(Fingerprint.of(label))
   claim never allocates
 
-  @bits.has(hash.of_by_size(label))
+  if @bits.is_settled() { ask_settled(@bits, label) } else { ask(@bits, label) }
 }
+
+// The fewer instructions a query has, the more of them can wait for memory at once. So a table that
+// has no backlog gets a function of its own, which needs no stack frame.
+simd fn ask_settled(bits: Table, label: [u8]) -> Bool {
+  proved require bits.is_settled()
+
+  bits.has_when_settled(hash.of_by_size(label))
+}
+
+simd fn ask(bits: Table, label: [u8]) -> Bool { bits.has(hash.of_by_size(label)) }
 
 // A label's hash, for the calls that take many labels at once. It suits any filter.
 pub type Fingerprint { hashed: u64 }
@@ -111,11 +121,30 @@ pub simd fn Filter.might_contain_each(self, labels: [Fingerprint], edit answers:
   tested claim every i, label in labels { answers[i] == @reports(label) }
   claim never allocates
 
-  for i in 0..min(lookahead, labels.size) { @bits.fetch(labels[i].hashed) }
-  for i, label in labels {
-    if i + lookahead < labels.size { @bits.fetch(labels[i + lookahead].hashed) }
-    answers[i] = @bits.has(label.hashed)
+  if @bits.is_simple() {
+    answer_each(@bits, labels, edit answers, hashed => @bits.has_when_simple(hashed))
+  } else {
+    answer_each(@bits, labels, edit answers, hashed => @bits.has(hashed))
   }
+}
+
+inline fn answer_each(
+  bits: Table,
+  labels: [Fingerprint],
+  edit answers: [Bool],
+  has: fn(u64) -> Bool,
+) {
+  require answers.size == labels.size
+
+  for i in 0..min(lookahead, labels.size) { bits.fetch(labels[i].hashed) }
+
+  tail = max(labels.size - lookahead, 0)
+  for i in 0..tail {
+    bits.fetch(labels[i + lookahead].hashed)
+    answers[i] = has(labels[i].hashed)
+  }
+
+  for i in tail..labels.size { answers[i] = has(labels[i].hashed) }
 }
 
 // Returns the memory that the filter's bits take.

@@ -117,6 +117,16 @@ pub inline fn has(block: Block, hash: u64, prober: Prober) -> Bool {
   true
 }
 
+// Whether `has_in_one_round` will do.
+pub inline fn Prober.has_one_round(self) -> Bool { @probes <= lanes }
+
+// Does what `has` does, without a branch.
+pub inline fn has_in_one_round(block: Block, hash: u64, prober: Prober) -> Bool {
+  proved require prober.has_one_round()
+
+  has_eight(block, hash, prober.rounds[0])
+}
+
 inline fn has_eight(block: Block, hash: u64, round: Round) -> Bool {
   sums = eight_sums(hash, round)
 

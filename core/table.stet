@@ -1,8 +1,8 @@
 // A filter's blocks, and the latest labels that are still on their way to them.
 //
 // In a large table, setting a label's bits means a long wait for its block. So a single add only
-// asks for the block, and sets the bits of an earlier label, whose block has arrived by now. All
-// reading goes through `block_at`, which counts the labels that are waiting, so no caller can tell.
+// asks for the block, and sets the bits of an earlier label, whose block has arrived by now. While
+// any labels are waiting, all reading goes through `block_at`, which counts them too.
 
 import hint
 import ./block { Block, Prober, Probes }
@@ -101,6 +101,24 @@ pub spec fn Table.holds(self, hash: u64) -> Bool {
 
 pub inline fn Table.has(self, hash: u64) -> Bool {
   block.has(@block_at(@index_of(hash)), hash, @prober)
+}
+
+// Whether no label is waiting, as in a table that was loaded.
+pub inline fn Table.is_settled(self) -> Bool { @backlog is none }
+
+pub inline fn Table.has_when_settled(self, hash: u64) -> Bool {
+  proved require @is_settled()
+
+  block.has(@blocks[@index_of(hash)], hash, @prober)
+}
+
+// Whether a query can be answered without a branch.
+pub inline fn Table.is_simple(self) -> Bool { @is_settled() and @prober.has_one_round() }
+
+pub inline fn Table.has_when_simple(self, hash: u64) -> Bool {
+  proved require @is_simple()
+
+  block.has_in_one_round(@blocks[@index_of(hash)], hash, @prober)
 }
 
 // Adds a hash without waiting for its block.
