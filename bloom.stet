@@ -62,7 +62,7 @@ fn plan(capacity: Size, false_alarm_rate: F64) -> Shape fails PlanError {
 
 // Adds a label. Past the filter's capacity this still works, but false alarms grow more common.
 pub simd fn Filter.add(edit self, label: [u8]) {
-  tested claim @reports(Fingerprint.of(label))
+  claim @reports(Fingerprint.of(label))
   claim every other: Fingerprint {
     if (old self).reports(other) { @reports(other) }
   }
@@ -74,7 +74,7 @@ pub simd fn Filter.add(edit self, label: [u8]) {
 
 // Returns false only if the label was never added.
 pub inline fn Filter.might_contain(self, label: [u8]) -> Bool {
-  tested claim result == @reports(Fingerprint.of(label))
+  claim result == @reports(Fingerprint.of(label))
   claim never allocates
 
   if @bits.is_settled() { ask_settled(@bits, label) } else { ask(@bits, label) }
@@ -84,11 +84,16 @@ pub inline fn Filter.might_contain(self, label: [u8]) -> Bool {
 // has no backlog gets a function of its own, which needs no stack frame.
 simd fn ask_settled(bits: Table, label: [u8]) -> Bool {
   proved require bits.is_settled()
+  claim result == bits.holds(Fingerprint.of(label).hashed)
 
   bits.has_when_settled(hash.of_by_size(label))
 }
 
-simd fn ask(bits: Table, label: [u8]) -> Bool { bits.has(hash.of_by_size(label)) }
+simd fn ask(bits: Table, label: [u8]) -> Bool {
+  claim result == bits.holds(Fingerprint.of(label).hashed)
+
+  bits.has(hash.of_by_size(label))
+}
 
 // A label's hash, for the calls that take many labels at once. It suits any filter.
 pub type Fingerprint { hashed: u64 }
@@ -100,7 +105,7 @@ const lookahead = 48
 
 // Adds each label, as `add` would, but faster.
 pub simd fn Filter.add_each(edit self, labels: [Fingerprint]) {
-  tested claim every label in labels { @reports(label) }
+  claim every label in labels { @reports(label) }
   claim every other: Fingerprint {
     if (old self).reports(other) { @reports(other) }
   }
@@ -109,6 +114,9 @@ pub simd fn Filter.add_each(edit self, labels: [Fingerprint]) {
 
   for i in 0..min(lookahead, labels.size) { @bits.fetch(labels[i].hashed) }
   for i, label in labels {
+    invariant @bits.covers(old @bits)
+    invariant every done in labels[..i] { @reports(done) }
+
     if i + lookahead < labels.size { @bits.fetch(labels[i + lookahead].hashed) }
     @bits.add_fetched(label.hashed)
   }
@@ -118,33 +126,42 @@ pub simd fn Filter.add_each(edit self, labels: [Fingerprint]) {
 // few hundred is enough.
 pub simd fn Filter.might_contain_each(self, labels: [Fingerprint], edit answers: [Bool]) {
   require answers.size == labels.size
-  tested claim every i, label in labels { answers[i] == @reports(label) }
+  claim every i, label in labels { answers[i] == @reports(label) }
   claim never allocates
 
   if @bits.is_simple() {
-    answer_each(@bits, labels, edit answers, hashed => @bits.has_when_simple(hashed))
+    answer_each(@bits, labels, edit answers, is_simple: true)
   } else {
-    answer_each(@bits, labels, edit answers, hashed => @bits.has(hashed))
+    answer_each(@bits, labels, edit answers, is_simple: false)
   }
 }
 
-inline fn answer_each(
-  bits: Table,
-  labels: [Fingerprint],
-  edit answers: [Bool],
-  has: fn(u64) -> Bool,
-) {
+// Each caller gets its own copy of these loops, with `is_simple` folded in.
+inline fn answer_each(bits: Table, labels: [Fingerprint], edit answers: [Bool], is_simple: Bool) {
   require answers.size == labels.size
+  proved require is_simple == bits.is_simple()
 
   for i in 0..min(lookahead, labels.size) { bits.fetch(labels[i].hashed) }
 
   tail = max(labels.size - lookahead, 0)
   for i in 0..tail {
+    invariant every done in 0..i { answers[done] == bits.holds(labels[done].hashed) }
+
     bits.fetch(labels[i + lookahead].hashed)
-    answers[i] = has(labels[i].hashed)
+    answers[i] = answer(bits, labels[i], is_simple)
   }
 
-  for i in tail..labels.size { answers[i] = has(labels[i].hashed) }
+  for i in tail..labels.size {
+    invariant every done in 0..i { answers[done] == bits.holds(labels[done].hashed) }
+
+    answers[i] = answer(bits, labels[i], is_simple)
+  }
+}
+
+inline fn answer(bits: Table, label: Fingerprint, is_simple: Bool) -> Bool {
+  proved require is_simple == bits.is_simple()
+
+  if is_simple { bits.has_when_simple(label.hashed) } else { bits.has(label.hashed) }
 }
 
 // Returns the memory that the filter's bits take.

@@ -43,30 +43,38 @@ inline fn position(hash: u64, probe: Int) -> u32 {
 }
 
 // The low and the high multiplier of each of a round's probes, in turn.
-type Round = [u32; 2 * lanes]
+type Multipliers = [u32; 2 * lanes]
+type Round = Int where 0 <= it < max_rounds
 
-// A number of probes, with their multipliers laid out for vector code. The lanes that are left over
-// repeat the first probe, so they change no answer and needn't be masked.
-pub type Prober { pub readonly probes: Probes, rounds: [Round; max_rounds] }
+// A number of probes, with their multipliers laid out for vector code.
+pub type Prober { pub readonly probes: Probes, rounds: [Multipliers; max_rounds] }
   claim every slot in 0..max_probes {
-    probe = if slot < @probes { slot } else { 0 }
-    @rounds[slot / lanes][2 * (slot % lanes)] == low_multipliers[probe]
-      and @rounds[slot / lanes][2 * (slot % lanes) + 1] == high_multipliers[probe]
+    @rounds[slot / lanes][2 * (slot % lanes)] == low_multipliers[probe_in(slot, @probes)]
+      and @rounds[slot / lanes][2 * (slot % lanes) + 1] == high_multipliers[probe_in(slot, @probes)]
   }
+
+// The lanes that are left over repeat the first probe, so they change no answer and need no mask.
+fn probe_in(slot: Int, probes: Probes) -> Int {
+  if slot < probes { slot } else { 0 }
+}
 
 pub fn Prober.new(probes: Probes) -> Prober {
   var rounds = [[u32(0); 2 * lanes]; max_rounds]
   for slot in 0..max_probes {
-    probe = if slot < probes { slot } else { 0 }
-    rounds[slot / lanes][2 * (slot % lanes)] = low_multipliers[probe]
-    rounds[slot / lanes][2 * (slot % lanes) + 1] = high_multipliers[probe]
+    rounds[slot / lanes][2 * (slot % lanes)] = low_multipliers[probe_in(slot, probes)]
+    rounds[slot / lanes][2 * (slot % lanes) + 1] = high_multipliers[probe_in(slot, probes)]
   }
 
   Prober { probes, rounds }
 }
 
-spec fn is_set(block: Block, at: u32) -> Bool {
+pub spec fn is_set(block: Block, at: u32) -> Bool {
   at < bits and (block[Int(at >> 5)] >> Int(at & 31)) & 1 == 1
+}
+
+// Whether this is one of the hash's bits.
+pub spec fn picks(hash: u64, probes: Int, at: u32) -> Bool {
+  any probe in 0..max_probes { probe < probes and position(hash, probe) == at }
 }
 
 // Whether all of the hash's bits are set.
@@ -76,45 +84,106 @@ pub spec fn holds(block: Block, hash: u64, probes: Int) -> Bool {
   }
 }
 
+// Says the same as `holds` a bit at a time, which is how a table with a backlog is described.
+pub proof fn holds_by_bits(block: Block, hash: u64, probes: Int) {
+  claim holds(block, hash, probes) == every at: u32 {
+    if picks(hash, probes, at) { is_set(block, at) }
+  }
+}
+
 // Sets each of the hash's bits. They're gathered in a vector first, so that only one instruction
 // has to wait for the block.
 pub inline fn add(edit block: Block, hash: u64, prober: Prober) {
-  tested claim holds(block, hash, prober.probes)
+  claim every at: u32 {
+    is_set(block, at) == (is_set(old block, at) or picks(hash, prober.probes, at))
+  }
 
   var gathered = empty
-  for round in 0..=(prober.probes - 1) / lanes {
-    sums = eight_sums(hash, prober.rounds[round])
+  for round in 0..prober.round_count() {
+    invariant every at: u32 {
+      is_set(gathered, at) == picks(hash, min(lanes * round, prober.probes), at)
+    }
+
+    sums = eight_sums(hash, prober, round)
     var positions = [u32(0); lanes]
     for i in 0..lanes { positions[i] = sums[i] >> 23 }
-    for i in 0..lanes by 2 {
-      set(edit gathered, positions[i])
-      set(edit gathered, positions[i + 1])
-      if prober.probes <= lanes * round + i + 2 { break }
+    for pair in 0..lanes / 2 {
+      invariant every at: u32 {
+        is_set(gathered, at) == picks(hash, min(lanes * round + 2 * pair, prober.probes), at)
+      }
+
+      slot = lanes * round + 2 * pair
+      set(edit gathered, positions[2 * pair])
+      proof one_more_slot(hash, prober.probes, slot, positions[2 * pair])
+      set(edit gathered, positions[2 * pair + 1])
+      proof one_more_slot(hash, prober.probes, slot + 1, positions[2 * pair + 1])
+      if prober.probes <= slot + 2 { break }
     }
   }
 
-  for i in 0..words { block[i] |= gathered[i] }
+  set_all(edit block, gathered)
 }
+
+proof fn one_more_slot(hash: u64, probes: Probes, slot: Int, next: u32) {
+  require 0 <= slot < max_probes, next == position(hash, probe_in(slot, probes))
+  claim next < bits
+  claim every at: u32 {
+    picks(hash, min(slot + 1, probes), at) == (at == next or picks(hash, min(slot, probes), at))
+  }
+}
+
+inline fn Prober.round_count(self) -> Int { (@probes + lanes - 1) / lanes }
 
 // Each word works out whether the bit is its own.
 inline fn set(edit block: Block, at: u32) {
+  claim every other: u32 {
+    is_set(block, other) == ((other == at and at < bits) or is_set(old block, other))
+  }
+
   for i in 0..words {
     offset = at -% u32(32 * i)
     block[i] |= if offset < 32 { u32(1) << Int(offset) } else { 0 }
   }
 }
 
+inline fn set_all(edit block: Block, more: Block) {
+  claim every at: u32 {
+    is_set(block, at) == (is_set(old block, at) or is_set(more, at))
+  }
+
+  for i in 0..words { block[i] |= more[i] }
+}
+
 // In a `simd fn`, this is vector code.
 pub inline fn has(block: Block, hash: u64, prober: Prober) -> Bool {
-  tested claim result == holds(block, hash, prober.probes)
+  claim result == holds(block, hash, prober.probes)
 
   // Most filters make no more than eight probes, and in the rest few labels get past those.
-  if not has_eight(block, hash, prober.rounds[0]) { return false }
-  for round in 1..=(prober.probes - 1) / lanes {
-    if not has_eight(block, hash, prober.rounds[round]) { return false }
+  if not has_eight(block, hash, prober, 0) { return false }
+  for round in 1..prober.round_count() {
+    invariant holds(block, hash, min(lanes * round, prober.probes))
+
+    if not has_eight(block, hash, prober, round) { return false }
+    proof one_more_round(block, hash, prober.probes, round)
   }
 
   true
+}
+
+proof fn one_more_round(block: Block, hash: u64, probes: Probes, round: Round) {
+  require holds(block, hash, min(lanes * round, probes))
+  require every i in 0..lanes {
+    is_set(block, position(hash, probe_in(lanes * round + i, probes)))
+  }
+
+  claim holds(block, hash, min(lanes * round + lanes, probes))
+
+  prove every probe in lanes * round..min(lanes * round + lanes, probes) {
+    is_set(block, position(hash, probe))
+  } by {
+    i = probe - lanes * round
+    prove is_set(block, position(hash, probe_in(lanes * round + i, probes)))
+  }
 }
 
 // Whether `has_in_one_round` will do.
@@ -123,19 +192,33 @@ pub inline fn Prober.has_one_round(self) -> Bool { @probes <= lanes }
 // Does what `has` does, without a branch.
 pub inline fn has_in_one_round(block: Block, hash: u64, prober: Prober) -> Bool {
   proved require prober.has_one_round()
+  claim result == holds(block, hash, prober.probes)
 
-  has_eight(block, hash, prober.rounds[0])
+  has_eight(block, hash, prober, 0)
 }
 
-inline fn has_eight(block: Block, hash: u64, round: Round) -> Bool {
-  sums = eight_sums(hash, round)
+inline fn has_eight(block: Block, hash: u64, prober: Prober, round: Round) -> Bool {
+  claim result == every i in 0..lanes {
+    is_set(block, position(hash, probe_in(lanes * round + i, prober.probes)))
+  }
+
+  are_set(block, eight_sums(hash, prober, round))
+}
+
+inline fn are_set(block: Block, sums: [u32; lanes]) -> Bool {
+  claim result == every i in 0..lanes { is_set(block, sums[i] >> 23) }
 
   // A local copy of the block is read by a shuffle, and not one lane at a time.
   var row = empty, picked = [u32(0); lanes], is_missing = false
   for i in 0..words { row[i] = block[i] }
   for i in 0..lanes { picked[i] = row[Int(sums[i] >> 28)] }
   for i in 0..lanes {
-    is_missing = is_missing | (picked[i] & u32(1).rotate_left(Int(sums[i] >> 23)) == 0)
+    invariant is_missing != every done in 0..i { is_set(block, sums[done] >> 23) }
+
+    is_clear = picked[i] & u32(1).rotate_left(Int(sums[i] >> 23)) == 0
+    prove picked[i] == block[Int((sums[i] >> 23) >> 5)]
+    prove is_clear != is_set(block, sums[i] >> 23)
+    is_missing = is_missing | is_clear
   }
 
   not is_missing
@@ -143,11 +226,15 @@ inline fn has_eight(block: Block, hash: u64, round: Round) -> Bool {
 
 // Returns a number for each of a round's probes, whose top nine bits are its position. All sixteen
 // products come from one vector multiplication.
-inline fn eight_sums(hash: u64, round: Round) -> [u32; lanes] {
+inline fn eight_sums(hash: u64, prober: Prober, round: Round) -> [u32; lanes] {
+  claim every i in 0..lanes {
+    result[i] >> 23 == position(hash, probe_in(lanes * round + i, prober.probes))
+  }
+
   var copies = [u64(0); lanes], halves = [u32(0); 2 * lanes], products = [u32(0); 2 * lanes]
   for i in 0..lanes { copies[i] = hash }
   for i in 0..2 * lanes { halves[i] = u32.wrap(copies[i / 2] >> (32 * (i % 2))) }
-  for i in 0..2 * lanes { products[i] = halves[i] *% round[i] }
+  for i in 0..2 * lanes { products[i] = halves[i] *% prober.rounds[round][i] }
 
   var sums = [u32(0); lanes]
   for i in 0..lanes { sums[i] = products[2 * i] +% products[2 * i + 1] }

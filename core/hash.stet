@@ -16,7 +16,7 @@ const fourth_salt: u64 = 0x082e_fa98_ec4e_6c89
 // This takes the same steps for any label of 8 to 32 bytes, so it's the faster way when nothing has
 // to wait for the result.
 pub inline fn of(label: [u8]) -> u64 {
-  tested claim result == plain_hash.of(label)
+  claim result == plain_hash.of(label)
 
   size = label.size
   if size < 8 { return of_tiny(label) }
@@ -24,13 +24,14 @@ pub inline fn of(label: [u8]) -> u64 {
   // A short label has no use for this, and only needs its loads to stay in bounds.
   opening = mix(second_salt, label.load_le64(0), label.load_le64(min(8, size - 8)))
   state = mix_middle(label, if size > 16 { opening } else { second_salt })
+  prove state == if size > 16 { plain_hash.last_state(label, 0, second_salt) } else { second_salt }
   finish(label.load_le64(max(size - 16, 0)), label.load_le64(size - 8) ^ state, size)
 }
 
 // This takes the fewest instructions, at the price of a branch on the size. It's the faster way
 // when a wait for memory follows, since the processor then gets through more labels as it waits.
 pub inline fn of_by_size(label: [u8]) -> u64 {
-  tested claim result == plain_hash.of(label)
+  claim result == plain_hash.of(label)
 
   size = label.size
   if size > 16 {
@@ -44,8 +45,12 @@ pub inline fn of_by_size(label: [u8]) -> u64 {
 
 // Mixes in the bytes of a label that lie between its first 16 and its last 16.
 inline fn mix_middle(label: [u8], start: u64) -> u64 {
+  claim result == plain_hash.last_state(label, 16, start)
+
   var state = start, at: Size = 16
   while at + 16 < label.size {
+    invariant plain_hash.last_state(label, at, state) == plain_hash.last_state(label, 16, start)
+
     hint.cold_path()
     state = mix(state, label.load_le64(at), label.load_le64(at + 8))
     at += 16

@@ -14,8 +14,8 @@ test "both ways give the plain hash, at every size" (seed: u64) {
   var state = seed
   for size in 0..=100 {
     label = List.filled_by(size, _ => u8.wrap(splitmix.next(edit state)))
-    expect of(label) == plain_hash.of(label)
-    expect of_by_size(label) == plain_hash.of(label)
+    claim of(label) == plain_hash.of(label)
+    claim of_by_size(label) == plain_hash.of(label)
   }
 }
 

@@ -43,25 +43,38 @@ pub spec fn is_intact(input: [u8]) -> Bool {
     and input.load_le64(input.size - 8) == crc.crc64_of(0, input[..input.size - 8])
 }
 
+// Whether the bytes have this block at this index.
+spec fn has_block(body: [u8], index: Int, one: Block) -> Bool {
+  0 <= index
+    and 64 * index + 64 <= body.size
+    and every i in 0..16 { body.load_le32(64 * index + 4 * i) == one[i] }
+}
+
 // Whether the bytes are the saved form of this table.
 pub spec fn stores(input: [u8], bits: Table) -> Bool {
   is_intact(input)
     and input.load_le16(6) == bits.probes()
     and input.load_le64(8) == bits.block_count()
     and every index in 0..bits.block_count() {
-      read_block(input[16..], index) == bits.block_at(index)
+      has_block(input[16..input.size - 8], index, bits.block_at(index))
     }
 }
 
-// A saved form stands for only one list of blocks.
+// A saved form stands for only one set of bits.
 pub proof fn is_unambiguous(input: [u8], first: Table, second: Table) {
   require stores(input, first), stores(input, second)
-  claim first.probes() == second.probes() and first.block_count() == second.block_count()
-  claim every index in 0..first.block_count() { first.block_at(index) == second.block_at(index) }
+  claim every hash: u64 { first.holds(hash) == second.holds(hash) }
+
+  prove every index in 0..first.block_count() {
+    every at: u32 { first.is_set(index, at) == second.is_set(index, at) }
+  } by {
+    prove first.block_at(index) == second.block_at(index)
+  }
 }
 
 inline fn read_block(input: [u8], index: Size) -> Block {
   require (index + 1) * block.bytes <= input.size
+  claim has_block(input, index, result)
 
   var found = block.empty
   for i in 0..block.words { found[i] = input.load_le32(block.bytes * index + 4 * i) }
@@ -70,16 +83,43 @@ inline fn read_block(input: [u8], index: Size) -> Block {
 
 // Appends the blocks that the input holds.
 fn read_blocks(input: [u8], edit blocks: List<Block>) {
-  for index in 0..input.size / block.bytes { blocks.push(read_block(input, index)) }
+  claim blocks.size == old blocks.size + input.size / block.bytes
+  claim every index in 0..input.size / block.bytes {
+    has_block(input, index, blocks[old blocks.size + index])
+  }
+
+  for index in 0..input.size / block.bytes {
+    invariant blocks.size == old blocks.size + index
+    invariant every done in 0..index { has_block(input, done, blocks[old blocks.size + done]) }
+
+    blocks.push(read_block(input, index))
+  }
+}
+
+inline fn write_block(one: Block, index: Size, edit output: [u8]) {
+  require (index + 1) * block.bytes <= output.size
+  claim has_block(output, index, one)
+  claim output[..block.bytes * index] == (old output)[..block.bytes * index]
+
+  for i in 0..block.words {
+    invariant output[..block.bytes * index] == (old output)[..block.bytes * index]
+    invariant every done in 0..i { output.load_le32(64 * index + 4 * done) == one[done] }
+
+    output.store_le32(block.bytes * index + 4 * i, one[i])
+  }
 }
 
 // Fills the output with the blocks from `first` on.
 simd fn write_blocks(bits: Table, first: Size, edit output: [u8]) {
   require first + output.size / block.bytes <= bits.block_count()
+  claim every index in 0..output.size / block.bytes {
+    has_block(output, index, bits.block_at(first + index))
+  }
 
   for index in 0..output.size / block.bytes {
-    one = bits.block_at(first + index)
-    for i in 0..block.words { output.store_le32(block.bytes * index + 4 * i, one[i]) }
+    invariant every done in 0..index { has_block(output, done, bits.block_at(first + done)) }
+
+    write_block(bits.block_at(first + index), index, edit output)
   }
 }
 
@@ -110,7 +150,7 @@ fn read_header(start: [u8], size: Size) -> Shape fails LoadError {
 }
 
 pub fn encode(bits: Table) -> List<u8> {
-  tested claim stores(result, bits)
+  claim stores(result, bits)
 
   end = header_size + bits.block_count() * block.bytes
   var output = List.filled(end + checksum_size, u8(0))
@@ -123,7 +163,7 @@ pub fn encode(bits: Table) -> List<u8> {
 pub fn decode(input: [u8]) -> Table fails LoadError {
   claim never panics
   claim succeeds == is_intact(input)
-  tested claim if succeeds { stores(input, result) }
+  claim if succeeds { stores(input, result) }
 
   shape = read_header(input.first_items(header_size), input.size)
   end = input.size - checksum_size

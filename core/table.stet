@@ -38,6 +38,8 @@ inline fn Backlog.exchange(edit self, hash: u64, index: Size) -> (u64, Size) {
 }
 
 inline fn Backlog.has_any_for(self, index: Size) -> Bool {
+  claim result == any slot in 0..backlog_size { @indexes[slot] == index }
+
   var found = false
   for slot in 0..backlog_size { found = found | (@indexes[slot] == index) }
   found
@@ -73,20 +75,61 @@ pub fn Table.block_count(self) -> sizing.BlockCount { @blocks.size }
 pub fn Table.probes(self) -> Probes { @prober.probes }
 
 // Scales a hash down to one of the blocks, without a division.
-inline fn Table.index_of(self, hash: u64) -> Size {
-  claim result < @blocks.size
+inline fn Table.index_of(self, hash: u64) -> Size { scale(hash, @blocks.size) }
 
-  Int(hash.mul_high(u64(@blocks.size)))
+inline fn scale(hash: u64, count: sizing.BlockCount) -> Size {
+  claim result < count
+
+  Int(hash.mul_high(u64(count)))
+}
+
+// Whether one of the first `slots` hashes in the backlog is going to set this bit.
+spec fn Backlog.will_set(self, index: Int, at: u32, probes: Probes, slots: Int) -> Bool {
+  any slot in 0..min(slots, backlog_size) {
+    @indexes[slot] == index and block.picks(@hashes[slot], probes, at)
+  }
+}
+
+// Whether a block's bit is set, or will be by a label that's waiting.
+pub spec fn Table.is_set(self, index: Int, at: u32) -> Bool {
+  if not (0 <= index < @blocks.size) { return false }
+  block.is_set(@blocks[index], at)
+    or (@backlog is some(backlog) and backlog.will_set(index, at, @probes(), backlog_size))
+}
+
+// Whether all of the hash's bits are set.
+pub spec fn Table.holds(self, hash: u64) -> Bool {
+  every at: u32 {
+    if block.picks(hash, @probes(), at) { @is_set(@index_of(hash), at) }
+  }
+}
+
+// Whether the table has the shape that `before` has, and all of its bits.
+pub spec fn Table.covers(self, before: Table) -> Bool {
+  @blocks.size == before.blocks.size
+    and @probes() == before.probes()
+    and every index in 0..@blocks.size {
+      every at: u32 {
+        if before.is_set(index, at) { @is_set(index, at) }
+      }
+    }
 }
 
 // Returns a block as it will be when the labels that wait for it have been added.
 pub inline fn Table.block_at(self, index: Size) -> Block {
   require index < @blocks.size
+  claim every at: u32 { block.is_set(result, at) == @is_set(index, at) }
+  claim if @is_settled() { result == @blocks[index] }
 
   var found = @blocks[index]
   if @backlog is some(backlog) and backlog.has_any_for(index) {
     hint.cold_path()
     for slot in 0..backlog_size {
+      invariant every at: u32 {
+        block.is_set(found, at)
+          == (block.is_set(@blocks[index], at) or backlog.will_set(index, at, @probes(), slot))
+      }
+
       if backlog.indexes[slot] == index { block.add(edit found, backlog.hashes[slot], @prober) }
     }
   }
@@ -94,13 +137,12 @@ pub inline fn Table.block_at(self, index: Size) -> Block {
   found
 }
 
-// Whether all of the hash's bits are set.
-pub spec fn Table.holds(self, hash: u64) -> Bool {
-  block.holds(@block_at(@index_of(hash)), hash, @probes())
-}
-
 pub inline fn Table.has(self, hash: u64) -> Bool {
-  block.has(@block_at(@index_of(hash)), hash, @prober)
+  claim result == @holds(hash)
+
+  found = @block_at(@index_of(hash))
+  proof block.holds_by_bits(found, hash, @probes())
+  block.has(found, hash, @prober)
 }
 
 // Whether no label is waiting, as in a table that was loaded.
@@ -108,7 +150,9 @@ pub inline fn Table.is_settled(self) -> Bool { @backlog is none }
 
 pub inline fn Table.has_when_settled(self, hash: u64) -> Bool {
   proved require @is_settled()
+  claim result == @holds(hash)
 
+  proof block.holds_by_bits(@blocks[@index_of(hash)], hash, @probes())
   block.has(@blocks[@index_of(hash)], hash, @prober)
 }
 
@@ -117,12 +161,16 @@ pub inline fn Table.is_simple(self) -> Bool { @is_settled() and @prober.has_one_
 
 pub inline fn Table.has_when_simple(self, hash: u64) -> Bool {
   proved require @is_simple()
+  claim result == @holds(hash)
 
+  proof block.holds_by_bits(@blocks[@index_of(hash)], hash, @probes())
   block.has_in_one_round(@blocks[@index_of(hash)], hash, @prober)
 }
 
 // Adds a hash without waiting for its block.
 pub inline fn Table.add(edit self, hash: u64) {
+  claim @holds(hash) and @covers(old self)
+
   index = @index_of(hash)
   @blocks.prefetch(index)
 
@@ -138,6 +186,8 @@ pub inline fn Table.add(edit self, hash: u64) {
 
 // Adds a hash whose block has been fetched already.
 pub inline fn Table.add_fetched(edit self, hash: u64) {
+  claim @holds(hash) and @covers(old self)
+
   index = @index_of(hash)
   block.add(edit @blocks[index], hash, @prober)
 }
