@@ -114,6 +114,7 @@ pub simd fn Filter.add_each(edit self, labels: [Fingerprint]) {
 
   for i in 0..min(lookahead, labels.size) { @bits.fetch(labels[i].hashed) }
   for i, label in labels {
+    // No bit is ever lost, which is why earlier labels are still found.
     invariant @bits.covers(old @bits)
     invariant every done in labels[..i] { @reports(done) }
 

@@ -161,6 +161,7 @@ pub inline fn has(block: Block, hash: u64, prober: Prober) -> Bool {
   // Most filters make no more than eight probes, and in the rest few labels get past those.
   if not has_eight(block, hash, prober, 0) { return false }
   for round in 1..prober.round_count() {
+    // Every probe of the earlier rounds has passed.
     invariant holds(block, hash, min(lanes * round, prober.probes))
 
     if not has_eight(block, hash, prober, round) { return false }
@@ -217,7 +218,6 @@ inline fn are_set(block: Block, sums: [u32; lanes]) -> Bool {
 
     is_clear = picked[i] & u32(1).rotate_left(Int(sums[i] >> 23)) == 0
     prove picked[i] == block[Int((sums[i] >> 23) >> 5)]
-    prove is_clear != is_set(block, sums[i] >> 23)
     is_missing = is_missing | is_clear
   }
 

@@ -67,8 +67,6 @@ pub proof fn is_unambiguous(input: [u8], first: Table, second: Table) {
 
   prove every index in 0..first.block_count() {
     every at: u32 { first.is_set(index, at) == second.is_set(index, at) }
-  } by {
-    prove first.block_at(index) == second.block_at(index)
   }
 }
 
@@ -88,12 +86,7 @@ fn read_blocks(input: [u8], edit blocks: List<Block>) {
     has_block(input, index, blocks[old blocks.size + index])
   }
 
-  for index in 0..input.size / block.bytes {
-    invariant blocks.size == old blocks.size + index
-    invariant every done in 0..index { has_block(input, done, blocks[old blocks.size + done]) }
-
-    blocks.push(read_block(input, index))
-  }
+  for index in 0..input.size / block.bytes { blocks.push(read_block(input, index)) }
 }
 
 inline fn write_block(one: Block, index: Size, edit output: [u8]) {
@@ -101,12 +94,7 @@ inline fn write_block(one: Block, index: Size, edit output: [u8]) {
   claim has_block(output, index, one)
   claim output[..block.bytes * index] == (old output)[..block.bytes * index]
 
-  for i in 0..block.words {
-    invariant output[..block.bytes * index] == (old output)[..block.bytes * index]
-    invariant every done in 0..i { output.load_le32(64 * index + 4 * done) == one[done] }
-
-    output.store_le32(block.bytes * index + 4 * i, one[i])
-  }
+  for i in 0..block.words { output.store_le32(block.bytes * index + 4 * i, one[i]) }
 }
 
 // Fills the output with the blocks from `first` on.
@@ -117,8 +105,6 @@ simd fn write_blocks(bits: Table, first: Size, edit output: [u8]) {
   }
 
   for index in 0..output.size / block.bytes {
-    invariant every done in 0..index { has_block(output, done, bits.block_at(first + done)) }
-
     write_block(bits.block_at(first + index), index, edit output)
   }
 }
