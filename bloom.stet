@@ -61,7 +61,7 @@ fn plan(capacity: Size, false_alarm_rate: F64) -> Shape fails PlanError {
 }
 
 // Adds a label. Past the filter's capacity this still works, but false alarms grow more common.
-pub simd fn Filter.add(edit self, label: [u8]) {
+pub inline fn Filter.add(edit self, label: [u8]) {
   claim @reports(Fingerprint.of(label))
   claim every other: Fingerprint {
     if (old self).reports(other) { @reports(other) }
@@ -69,7 +69,14 @@ pub simd fn Filter.add(edit self, label: [u8]) {
 
   claim never allocates
 
-  @bits.add(hash.of(label))
+  add_hash(edit @bits, hash.of(label))
+}
+
+// Only this part needs vectors. The hash is faster in the caller's own loop.
+simd fn add_hash(edit bits: Table, hashed: u64) {
+  claim bits.holds(hashed) and bits.covers(old bits)
+
+  bits.add(hashed)
 }
 
 // Returns false only if the label was never added.

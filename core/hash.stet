@@ -3,7 +3,6 @@
 //
 // The hash has no secret: someone could craft labels that collide, and cause false alarms.
 
-import hint
 import ./plain_hash
 
 must not panic
@@ -47,13 +46,17 @@ pub inline fn of_by_size(label: [u8]) -> u64 {
 inline fn mix_middle(label: [u8], start: u64) -> u64 {
   claim result == plain_hash.last_state(label, 16, start)
 
-  var state = start, at: Size = 16
-  while at + 16 < label.size {
-    invariant plain_hash.last_state(label, at, state) == plain_hash.last_state(label, 16, start)
+  if label.size <= 32 { return start }
 
-    hint.cold_path()
-    state = mix(state, label.load_le64(at), label.load_le64(at + 8))
-    at += 16
+  // A counted loop would be unrolled, and would take registers from the common sizes.
+  var state = start, rest = label[16..]
+  while rest.size > 16 {
+    invariant rest.size <= label.size and rest == label[label.size - rest.size..]
+    invariant plain_hash.last_state(label, label.size - rest.size, state)
+      == plain_hash.last_state(label, 16, start)
+
+    state = mix(state, rest.load_le64(0), rest.load_le64(8))
+    rest = rest[16..]
   }
 
   state
@@ -62,7 +65,6 @@ inline fn mix_middle(label: [u8], start: u64) -> u64 {
 inline fn of_tiny(label: [u8]) -> u64 {
   require label.size < 8
 
-  hint.cold_path()
   size = label.size
   var first = u64(0), second = u64(0)
   if size >= 4 {

@@ -4,7 +4,6 @@
 // asks for the block, and sets the bits of an earlier label, whose block has arrived by now. While
 // any labels are waiting, all reading goes through `block_at`, which counts them too.
 
-import hint
 import ./block { Block, Prober, Probes }
 import ./sizing
 
@@ -123,7 +122,6 @@ pub inline fn Table.block_at(self, index: Size) -> Block {
 
   var found = @blocks[index]
   if @backlog is some(backlog) and backlog.has_any_for(index) {
-    hint.cold_path()
     for slot in 0..backlog_size {
       invariant every at: u32 {
         block.is_set(found, at)
