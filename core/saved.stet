@@ -155,7 +155,8 @@ pub fn decode(input: [u8]) -> Table fails LoadError {
   end = input.size - checksum_size
   if input.load_le64(end) != crc.crc64(0, input[..end]) { fail :damaged }
 
-  var blocks = table.room_for(shape.blocks)
+  var blocks = List<Block>()
+  blocks.reserve_exact(table.room_for(shape.blocks))
   read_blocks(input[header_size..end], edit blocks)
   Table.new(blocks, shape.probes)
 }
@@ -193,7 +194,8 @@ pub fn decode_in_pieces<E>(
   if read_at(0, edit header) != header.size { fail LoadError.truncated }
   shape = read_header(header, size)
 
-  var checksum = crc.crc64(0, header), blocks = table.room_for(shape.blocks)
+  var checksum = crc.crc64(0, header), blocks = List<Block>()
+  blocks.reserve_exact(table.room_for(shape.blocks))
   var buffer = List.filled(min(piece_blocks, shape.blocks) * block.bytes, u8(0))
   for first in 0..shape.blocks by piece_blocks {
     edit piece = buffer[..min(piece_blocks, shape.blocks - first) * block.bytes]

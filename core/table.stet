@@ -44,22 +44,19 @@ inline fn Backlog.has_any_for(self, index: Size) -> Bool {
   found
 }
 
-// Returns an empty list with room for this many blocks.
+// Returns how many blocks a list should have room for, to hold this many.
 //
 // Past 8 MB, a query is about a tenth faster if the blocks are in huge pages. Stet's allocator only
 // makes sure of those for a list of over 32 MB, since a smaller one may reuse pages that were
 // freed. The room that's never filled takes address space, but at most 2 MB of memory.
-pub fn room_for(count: sizing.BlockCount) -> List<Block> {
-  claim result.is_empty()
-
-  var blocks = List<Block>()
-  blocks.reserve_exact(if count > 8 * megabyte { max(count, 33 * megabyte) } else { count })
-  blocks
+pub fn room_for(count: sizing.BlockCount) -> Size {
+  if count > 8 * megabyte { max(count, 33 * megabyte) } else { count }
 }
 
 pub fn Table.empty(count: sizing.BlockCount, probes: Probes) -> Table {
-  var blocks = room_for(count)
-  blocks.grow_by(count, block.empty)
+  // The system supplies the pages of a large list of zeros as they're first used.
+  var blocks = List.filled(room_for(count), block.empty)
+  blocks.truncate(count)
   Table.new(blocks, probes)
 }
 
