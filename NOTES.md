@@ -9,11 +9,12 @@
 2. Up to the planned capacity, the false alarm rate stays near or below the target.
 3. A saved filter gives the same answers when it's loaded.
 4. A truncated or damaged saved filter is refused, and never crashes the program that loads it.
-5. Adding or checking a label touches one block of 64 bytes, and allocates nothing.
+5. All of a label's bits are in one block of 64 bytes, and adding or checking it allocates nothing. A single add may put off setting them, but no answer or saved byte shows that.
 6. Ten million labels and fifty million queries take seconds.
 
 ## Other rules
 - A capacity counts different labels, so adding one again uses none of it. A capacity of 0 gives a filter of one block.
 - A plan is out of reach if its rate is no more than capacity / 2^64, which is how often hashes collide, or if it needs more than 2^47 bytes. A plan that's in reach but larger than the machine's memory isn't refused, so check `bytes_needed` if the numbers come from outside.
 - A saved filter with extra bytes after it is refused as damaged. One whose block count was damaged upward may be reported as truncated.
+- `Filter.load` takes memory for the filter before it has seen the checksum, but only once the header agrees with the size that the caller gave.
 - The saved form doesn't keep the capacity or the target rate.

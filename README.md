@@ -15,7 +15,7 @@ fn main() {
   filter = Filter.from_bytes(saved)
   if filter.might_contain("RR123456785GB") { Console.print("Ask the register.") }
 
-  // With many labels at hand, a batch is several times faster.
+  // With many labels at hand, a batch is about twice as fast.
   labels = ["RR123456785GB", "RR000000014GB"]
   var answers = List.filled(labels.size, false)
   filter.might_contain_each(labels.map(label => Fingerprint.of(label)), edit answers)
@@ -33,6 +33,7 @@ demo/main.stet is a longer example. Build it with `stet build demo/main.stet -o 
 | `might_contain(label)` | Returns false only if the label was never added. |
 | `add_each(fingerprints)`, `might_contain_each(fingerprints, edit answers)` | Do the same for a batch. `answers` has to be as long as the batch. |
 | `to_bytes()`, `Filter.from_bytes(bytes)` | Save and load. Loading fails with `:not_a_filter`, `:unknown_version`, `:truncated` or `:damaged`. core/saved.stet describes the format. |
+| `save(write)`, `Filter.load(size, read_at)` | Save and load the same bytes in pieces, as to and from a file, with no second copy in memory. bench/day.stet shows how. |
 | `size_in_bytes()`, `probes` | The size that was chosen, and how many bits each label sets. |
 | `current_false_alarm_rate()` | The rate that the bits now set will give, which shows when a filter is overfull. |
 
@@ -41,30 +42,44 @@ The hash and the checksum have no secret. They won't stop someone who crafts lab
 ## Size and speed
 Some blocks get more labels than others, so the textbook size would give too many false alarms. core/sizing.stet works out the rate from the chance of each load, and adds a margin for an unlucky set of labels.
 
-bench/main.stet adds ten million labels of 13 bytes, and asks about fifty million others. These times are from one core of a 2.7 GHz virtual server with AVX2. They include making the labels, and vary by about a factor of two from run to run.
+bench/main.stet adds ten million labels of 13 bytes, and asks about fifty million others:
 
-| Target | Bits a label | Probes | Measured rate | Adding, in batches | Queries, in batches | Queries, singly |
+| Target | Bits a label | Probes | Measured rate |
+|-|-|-|-|
+| 1% | 9.9 | 6 | 0.997% |
+| 0.01% | 22.1 | 12 | 0.0098% |
+| 1 in a million | 38.9 | 16 | 62 alarms, where chance gives 50 ± 7 |
+
+bench/day.stet times a depot's day, with labels of 13 to 34 bytes mixed together. It adds ten million, saves and loads the filter, and asks about fifty million, doing half of each singly and half in batches of 250. These times are from one core of a virtual server with AVX-512. They leave out making the labels, and vary by about a third from run to run. With only AVX2, adds take about a third longer.
+
+| Target | The day | An add, singly | In a batch | A query, singly | In a batch | Saving and loading |
 |-|-|-|-|-|-|-|
-| 1% | 9.9 | 6 | 0.997% | 0.1 s | 0.5 s | 1.7 s |
-| 0.01% | 22.1 | 12 | 0.0098% | 0.2 s | 0.7 s | 3.8 s |
-| 1 in a million | 38.9 | 16 | 62 alarms, where chance gives 50 ± 7 | 0.3 s | 0.6 s | 2.4 s |
+| 1% | 0.65 s | 10 ns | 10 ns | 13 ns | 7 ns | 6 ms |
+| 0.01% | 0.85 s | 16 ns | 16 ns | 20 ns | 8 ns | 13 ms |
 
-Single queries in a loop overlap their waits for memory. One that can't, as when its label was only just written, took about 200 ns.
+At 0.01% the filter takes 28 MB. The day peaks at 29 MB with `save` and `load`, and at 59 MB with `to_bytes` and `from_bytes`.
+
+- Single queries in a loop overlap their waits for memory. One that can't, as when its label was only just written, took about 130 ns at 0.01%.
+- A single add doesn't wait for memory. A filter of 256 KB or more keeps its last 16 labels in a *backlog* while their blocks are fetched, and queries and saves count those too. Asking about one of them takes about twice as long.
+- A filter of over 8 MB reserves at least 33 MB of address space, which gets it huge pages on Linux. It may use up to 2 MB more memory than `bytes_needed` says.
 
 Stet has no way to ask for aligned memory. In the lists that were measured, blocks started on a cache line whenever there were more than a few kilobytes of them. In a smaller filter a block may lie across two.
 
 ## What's proved
 - A label that was added is reported as possibly present, singly or in a batch, whatever is added after it, and even past the capacity.
 - A batch of queries gives the same answers as single ones.
-- A saved filter always loads, and gives the same answer for every label.
-- A saved filter that has lost any of its end is refused.
-- Loading accepts exactly the inputs that have a possible header, the size that it gives and a matching CRC-64. No input makes it panic.
+- What `to_bytes` returns always loads with `from_bytes`, and gives the same answer for every label.
+- `from_bytes` refuses a saved filter that has lost any of its end.
+- `from_bytes` accepts exactly the inputs that have a possible header, the size that it gives and a matching CRC-64. No input makes it panic.
 - Adding and checking labels allocate nothing.
+- The fast code gives every label the hash that core/plain_hash.stet defines.
 
-proved.stet has the rules that span several calls. The proofs are about the calls that return: that a hash's block is inside the filter is checked on every call.
+proved.stet has the rules that span several calls. The proofs are about the calls that return: that the block which a single add writes is inside the filter is checked on every call.
 
 ## What's only tested
 - **The false alarm rate.** A filter that said "possibly" to everything would meet the proofs. The sizing is compared with a separate calculation, and the rate is measured at full size. It's a matter of chance, so a few small filters in a hundred may end up over their target.
+- **`save` and `Filter.load`.** They're compared with `to_bytes` and `from_bytes`, on whole, cut and damaged input.
+- **That a filter with a backlog has no extra bits.** It's compared with one that sets each label's bits at once.
 - **That damage changes the checksum.** The tests flip each bit of a saved filter, and wipe and swap blocks. Random damage gets past a CRC-64 about once in 10^19 times.
 - **That the hash and the format stay the same,** so that a later build can load today's files. They're compared with bytes that a separate program wrote.
-- **The speed,** by test/full_size.sh, which runs the benchmark.
+- **The speed,** by test/full_size.sh, which runs bench/main.stet. test/day.sh runs the day, and checks how many labels it reports.

@@ -110,7 +110,7 @@ pub inline fn Fingerprint.of(label: [u8]) -> Fingerprint { Fingerprint { hashed:
 // A large filter's time goes on waiting for memory, so a batch fetches this many blocks ahead.
 const lookahead = 48
 
-// Adds each label, as `add` would, but faster.
+// Adds each label, as `add` would.
 pub simd fn Filter.add_each(edit self, labels: [Fingerprint]) {
   claim every label in labels { @reports(label) }
   claim every other: Fingerprint {
