@@ -71,10 +71,10 @@ Stet has no way to ask for aligned memory. In the lists that were measured, bloc
 - What `to_bytes` returns always loads with `from_bytes`, and gives the same answer for every label.
 - `from_bytes` refuses a saved filter that has lost any of its end.
 - `from_bytes` accepts exactly the inputs that have a possible header, the size that it gives and a matching CRC-64. No input makes it panic.
-- Adding and checking labels allocate nothing.
+- Adding and checking labels allocate nothing, and never panic, provided that `answers` is as long as the batch.
 - The fast code gives every label the hash that core/plain_hash.stet defines.
 
-proved.stet has the rules that span several calls. The proofs are about the calls that return: that the block which a single add writes is inside the filter is checked on every call.
+proved.stet has the rules that span several calls.
 
 ## What's only tested
 - **The false alarm rate.** A filter that said "possibly" to everything would meet the proofs. The sizing is compared with a separate calculation, and the rate is measured at full size. It's a matter of chance, so a few small filters in a hundred may end up over their target.

@@ -67,6 +67,7 @@ pub inline fn Filter.add(edit self, label: [u8]) {
     if (old self).reports(other) { @reports(other) }
   }
 
+  claim never panics
   claim never allocates
 
   add_hash(edit @bits, hash.of(label))
@@ -82,6 +83,7 @@ simd fn add_hash(edit bits: Table, hashed: u64) {
 // Returns false only if the label was never added.
 pub inline fn Filter.might_contain(self, label: [u8]) -> Bool {
   claim result == @reports(Fingerprint.of(label))
+  claim never panics
   claim never allocates
 
   if @bits.is_settled() { ask_settled(@bits, label) } else { ask(@bits, label) }
@@ -117,6 +119,7 @@ pub simd fn Filter.add_each(edit self, labels: [Fingerprint]) {
     if (old self).reports(other) { @reports(other) }
   }
 
+  claim never panics
   claim never allocates
 
   for i in 0..min(lookahead, labels.size) { @bits.fetch(labels[i].hashed) }
@@ -135,6 +138,7 @@ pub simd fn Filter.add_each(edit self, labels: [Fingerprint]) {
 pub simd fn Filter.might_contain_each(self, labels: [Fingerprint], edit answers: [Bool]) {
   require answers.size == labels.size
   claim every i, label in labels { answers[i] == @reports(label) }
+  claim never panics
   claim never allocates
 
   if @bits.is_simple() {

@@ -9,6 +9,12 @@ import ./sizing
 
 pub type Table { blocks: List<Block>, prober: Prober, backlog: Backlog? }
   where 1 <= blocks.size <= sizing.max_blocks
+  // A waiting hash is kept with the index of its own block, so that index is inside the table.
+  claim if @backlog is some(backlog) {
+    every slot in 0..backlog_size {
+      backlog.indexes[slot] == scale(backlog.hashes[slot], @blocks.size)
+    }
+  }
 
 // The number of blocks in a megabyte.
 const megabyte = (1 << 20) / block.bytes
