@@ -67,6 +67,7 @@ Stet has no way to ask for aligned memory. In the lists that were measured, bloc
 
 ## What's proved
 - A label that was added is reported as possibly present, singly or in a batch, whatever is added after it, and even past the capacity.
+- A new filter has no bit set, and reports no label. Adding labels, singly or in a batch, sets their own bits and no others, backlog or not. Each label's bits are all in one block.
 - A batch of queries gives the same answers as single ones.
 - What `to_bytes` returns always loads with `from_bytes`, and gives the same answer for every label.
 - `from_bytes` refuses a saved filter that has lost any of its end.
@@ -77,9 +78,8 @@ Stet has no way to ask for aligned memory. In the lists that were measured, bloc
 proved.stet has the rules that span several calls.
 
 ## What's only tested
-- **The false alarm rate.** A filter that said "possibly" to everything would meet the proofs. The sizing is compared with a separate calculation, and the rate is measured at full size. It's a matter of chance, so a few small filters in a hundred may end up over their target.
+- **The false alarm rate.** A hash that spread labels badly, or a filter that was too small, would meet the proofs. The sizing is compared with a separate calculation, and the rate is measured at full size. It's a matter of chance, so a few small filters in a hundred may end up over their target.
 - **`save` and `Filter.load`.** They're compared with `to_bytes` and `from_bytes`, on whole, cut and damaged input.
-- **That a filter with a backlog has no extra bits.** It's compared with one that sets each label's bits at once.
 - **That damage changes the checksum.** The tests flip each bit of a saved filter, and wipe and swap blocks. Random damage gets past a CRC-64 about once in 10^19 times.
 - **That the hash and the format stay the same,** so that a later build can load today's files. They're compared with bytes that a separate program wrote.
 - **The speed,** by test/full_size.sh, which runs bench/main.stet. test/day.sh runs the day, and checks how many labels it reports.

@@ -43,11 +43,33 @@ fn Filter.of(take bits: Table) -> Filter {
 // Whether the filter reports a label as possibly present.
 pub spec fn Filter.reports(self, label: Fingerprint) -> Bool { @bits.holds(label.hashed) }
 
+// Whether the filter has the size and the bits that `before` has, and these labels' own bits, and
+// no others. A bit counts as soon as its label is added, even if that's still in the backlog.
+pub spec fn Filter.is_with(self, before: Filter, labels: [Fingerprint]) -> Bool {
+  @bits.has_shape_of(before.bits) and every index in 0..@bits.block_count() {
+    every at: u32 {
+      @bits.is_set(index, at)
+        == (before.bits.is_set(index, at)
+          or any label in labels { before.bits.picks(label.hashed, index, at) })
+    }
+  }
+}
+
+// Whether no bit is set.
+pub spec fn Filter.is_empty(self) -> Bool { @bits.is_empty() }
+
 // Makes an empty filter that keeps to a false alarm rate, such as 0.01 for 1%, until it holds
 // `capacity` different labels. It takes all of its memory now.
 pub fn Filter.new(capacity: Size, false_alarm_rate: F64) -> Filter fails PlanError {
+  claim if succeeds { result.is_empty() }
+  claim if succeeds {
+    every label: Fingerprint { not result.reports(label) }
+  }
+
   shape = plan(capacity, false_alarm_rate)
-  Filter.of(Table.empty(shape.blocks, shape.probes))
+  bits = Table.empty(shape.blocks, shape.probes)
+  proof table.empty_holds_nothing(bits)
+  Filter.of(bits)
 }
 
 // Returns the memory that `Filter.new` would take, so that a caller can check it first.
@@ -62,6 +84,7 @@ fn plan(capacity: Size, false_alarm_rate: F64) -> Shape fails PlanError {
 
 // Adds a label. Past the filter's capacity this still works, but false alarms grow more common.
 pub inline fn Filter.add(edit self, label: [u8]) {
+  claim @is_with(old self, [Fingerprint.of(label)])
   claim @reports(Fingerprint.of(label))
   claim every other: Fingerprint {
     if (old self).reports(other) { @reports(other) }
@@ -75,7 +98,7 @@ pub inline fn Filter.add(edit self, label: [u8]) {
 
 // Only this part needs vectors. The hash is faster in the caller's own loop.
 simd fn add_hash(edit bits: Table, hashed: u64) {
-  claim bits.holds(hashed) and bits.covers(old bits)
+  claim bits.holds(hashed) and bits.is_with(old bits, hashed)
 
   bits.add(hashed)
 }
@@ -114,6 +137,7 @@ const lookahead = 48
 
 // Adds each label, as `add` would.
 pub simd fn Filter.add_each(edit self, labels: [Fingerprint]) {
+  claim @is_with(old self, labels)
   claim every label in labels { @reports(label) }
   claim every other: Fingerprint {
     if (old self).reports(other) { @reports(other) }
@@ -124,8 +148,7 @@ pub simd fn Filter.add_each(edit self, labels: [Fingerprint]) {
 
   for i in 0..min(lookahead, labels.size) { @bits.fetch(labels[i].hashed) }
   for i, label in labels {
-    // No bit is ever lost, which is why earlier labels are still found.
-    invariant @bits.covers(old @bits)
+    invariant @is_with(old self, labels[..i])
     invariant every done in labels[..i] { @reports(done) }
 
     if i + lookahead < labels.size { @bits.fetch(labels[i + lookahead].hashed) }

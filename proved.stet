@@ -26,6 +26,14 @@ pub fn is_never_missed(
   filter.might_contain(label) and answers[0]
 }
 
+// A new filter rules out every label, whatever it was planned for.
+pub fn starts_empty(capacity: Size, false_alarm_rate: F64, label: [u8]) -> Bool {
+  claim result
+
+  filter = Filter.new(capacity, false_alarm_rate) catch _ { return true }
+  not filter.might_contain(label)
+}
+
 // A saved filter always loads, and then gives the same answer for every label.
 pub fn loads_with_the_same_answers(filter: Filter, label: [u8]) -> Bool {
   claim succeeds and result

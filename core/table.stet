@@ -60,6 +60,9 @@ pub fn room_for(count: sizing.BlockCount) -> Size {
 }
 
 pub fn Table.empty(count: sizing.BlockCount, probes: Probes) -> Table {
+  claim result.block_count() == count and result.probes() == probes
+  claim result.is_empty()
+
   // The system supplies the pages of a large list of zeros as they're first used.
   var blocks = List.filled(room_for(count), block.empty)
   blocks.truncate(count)
@@ -106,15 +109,39 @@ pub spec fn Table.holds(self, hash: u64) -> Bool {
   }
 }
 
-// Whether the table has the shape that `before` has, and all of its bits.
-pub spec fn Table.covers(self, before: Table) -> Bool {
-  @blocks.size == before.blocks.size
-    and @probes() == before.probes()
-    and every index in 0..@blocks.size {
-      every at: u32 {
-        if before.is_set(index, at) { @is_set(index, at) }
-      }
+// Whether no bit is set.
+pub spec fn Table.is_empty(self) -> Bool {
+  every index in 0..@blocks.size {
+    every at: u32 { not @is_set(index, at) }
+  }
+}
+
+// An empty table holds no hash, since each needs at least one bit.
+pub proof fn empty_holds_nothing(table: Table) {
+  require table.is_empty()
+  claim every hash: u64 { not table.holds(hash) } by {
+    block.holds_by_bits(block.empty, hash, table.probes())
+    prove not block.holds(block.empty, hash, table.probes())
+  }
+}
+
+// Whether this is one of the hash's own bits. Those are all in one block.
+pub spec fn Table.picks(self, hash: u64, index: Int, at: u32) -> Bool {
+  index == @index_of(hash) and block.picks(hash, @probes(), at)
+}
+
+// Whether each hash has the same bits in both tables.
+pub spec fn Table.has_shape_of(self, other: Table) -> Bool {
+  @blocks.size == other.blocks.size and @probes() == other.probes()
+}
+
+// Whether the table has the bits that `before` has, and the hash's own, and no others.
+pub spec fn Table.is_with(self, before: Table, hash: u64) -> Bool {
+  @has_shape_of(before) and every index in 0..@blocks.size {
+    every at: u32 {
+      @is_set(index, at) == (before.is_set(index, at) or before.picks(hash, index, at))
     }
+  }
 }
 
 // Returns a block as it will be when the labels that wait for it have been added.
@@ -170,7 +197,7 @@ pub inline fn Table.has_when_simple(self, hash: u64) -> Bool {
 
 // Adds a hash without waiting for its block.
 pub inline fn Table.add(edit self, hash: u64) {
-  claim @holds(hash) and @covers(old self)
+  claim @holds(hash) and @is_with(old self, hash)
 
   index = @index_of(hash)
   @blocks.prefetch(index)
@@ -187,7 +214,7 @@ pub inline fn Table.add(edit self, hash: u64) {
 
 // Adds a hash whose block has been fetched already.
 pub inline fn Table.add_fetched(edit self, hash: u64) {
-  claim @holds(hash) and @covers(old self)
+  claim @holds(hash) and @is_with(old self, hash)
 
   index = @index_of(hash)
   block.add(edit @blocks[index], hash, @prober)
