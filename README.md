@@ -68,7 +68,8 @@ Stet has no way to ask for aligned memory. In the lists that were measured, bloc
 ## What's proved
 - A label that was added is reported as possibly present, singly or in a batch, whatever is added after it, and even past the capacity.
 - A new filter has no bit set, and reports no label. Adding labels, singly or in a batch, sets their own bits and no others, backlog or not. Each label's bits are all in one block.
-- A batch of queries gives the same answers as single ones.
+- A batch of adds leaves just what single adds would, and a batch of queries gives the same answers as single ones.
+- Two filters with one saved form have the same bits, backlog or not. They give the same answers and are saved as the same bytes, and still do after the same adds.
 - What `to_bytes` returns always loads with `from_bytes`, and gives the same answer for every label.
 - `from_bytes` refuses a saved filter that has lost any of its end.
 - `from_bytes` accepts exactly the inputs that have a possible header, the size that it gives and a matching CRC-64. No input makes it panic.

@@ -55,6 +55,10 @@ pub spec fn Filter.is_with(self, before: Filter, labels: [Fingerprint]) -> Bool 
   }
 }
 
+// Whether the filters have the same size and the same bits, backlog or not. No call can tell two
+// such filters apart: see `alike_if_same`, and `stay_the_same` in proved.stet.
+pub spec fn Filter.is_same_as(self, other: Filter) -> Bool { @bits.is_same_as(other.bits) }
+
 // Whether no bit is set.
 pub spec fn Filter.is_empty(self) -> Bool { @bits.is_empty() }
 
@@ -212,12 +216,26 @@ pub fn Filter.current_false_alarm_rate(self) -> F64 {
 
 pub spec fn Filter.is_saved_as(self, input: [u8]) -> Bool { saved.stores(input, @bits) }
 
-// Two filters that have the same saved form report the same labels.
+// Two filters that have the same saved form are the same.
 pub proof fn same_if_saved_alike(first: Filter, second: Filter, input: [u8]) {
   require first.is_saved_as(input), second.is_saved_as(input)
+  claim first.is_same_as(second)
   claim every label: Fingerprint { first.reports(label) == second.reports(label) }
 
   saved.is_unambiguous(input, first.bits, second.bits)
+}
+
+// Two filters that are the same report the same labels, describe themselves alike, and are saved as
+// the same bytes.
+pub proof fn alike_if_same(first: Filter, second: Filter) {
+  require first.is_same_as(second)
+  claim every label: Fingerprint { first.reports(label) == second.reports(label) }
+  claim first.probes == second.probes and first.size_in_bytes() == second.size_in_bytes()
+  claim identical(first.current_false_alarm_rate(), second.current_false_alarm_rate())
+  claim first.to_bytes() == second.to_bytes()
+
+  table.same_blocks(first.bits, second.bits)
+  saved.is_unique(first.to_bytes(), second.to_bytes(), first.bits, second.bits)
 }
 
 // Returns the filter's saved form, which is the same on every machine.

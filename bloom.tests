@@ -179,6 +179,19 @@ test "a large filter is the same, and is saved the same, however its labels were
   expect Filter.from_bytes(singly.to_bytes()) == batched
 }
 
+// The one that was saved has a backlog, and the one that was loaded starts without.
+test "a large filter and its loaded copy are still saved alike after more labels" {
+  var original = Filter.new(250_000, 0.01)
+  for number in 0..20 { original.add(label(number)) }
+  var loaded = Filter.from_bytes(original.to_bytes())
+  for number in 20..20 + each(1, 15, 16, 17) {
+    original.add(label(number))
+    loaded.add(label(number))
+  }
+
+  expect loaded.to_bytes() == original.to_bytes()
+}
+
 test "a filter is saved to a file and loaded in pieces"
     with Fs, Disk, FileInfo, FileControl = FakeDisk.new() {
   var filter = Filter.new(250_000, 0.01)

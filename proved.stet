@@ -44,6 +44,56 @@ pub fn loads_with_the_same_answers(filter: Filter, label: [u8]) -> Bool {
   loaded.might_contain(label) == filter.might_contain(label)
 }
 
+// One call that adds labels.
+pub type Addition = single(List<u8>) | batch(List<Fingerprint>)
+
+fn make(addition: Addition, edit filter: Filter) {
+  match addition {
+    :single(label) => filter.add(label)
+    :batch(labels) => filter.add_each(labels)
+  }
+}
+
+// Two filters with one saved form, such as one that was saved and one that was loaded, go on
+// agreeing: after the same additions they give the same answers, and are saved as the same bytes.
+pub fn stay_the_same(take one: Filter, take other: Filter, later: [Addition], label: [u8]) -> Bool {
+  claim result
+
+  whole = one.to_bytes()
+  if other.to_bytes() != whole { return true }
+  proof bloom.same_if_saved_alike(one, other, whole)
+
+  var first = one, second = other
+  for addition in later {
+    invariant first.is_same_as(second)
+
+    make(addition, edit first)
+    make(addition, edit second)
+  }
+
+  proof bloom.alike_if_same(first, second)
+  first.might_contain(label) == second.might_contain(label)
+    and first.to_bytes() == second.to_bytes()
+}
+
+// A batch leaves just what single adds would: the same answers, and the same saved bytes.
+pub fn batch_is_like_single_adds(start: Filter, labels: [List<u8>], asked: [u8]) -> Bool {
+  claim result
+
+  fingerprints = labels.map(label => Fingerprint.of(label))
+  var singly = copy start, batched = copy start
+  for i, label in labels {
+    invariant singly.is_with(start, fingerprints[..i])
+
+    singly.add(label)
+  }
+
+  batched.add_each(fingerprints)
+  proof bloom.alike_if_same(singly, batched)
+  singly.might_contain(asked) == batched.might_contain(asked)
+    and singly.to_bytes() == batched.to_bytes()
+}
+
 // A saved filter that has lost any of its end is refused.
 pub fn is_refused_if_cut(filter: Filter, kept: Size) -> Bool {
   claim result

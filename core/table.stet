@@ -135,6 +135,22 @@ pub spec fn Table.has_shape_of(self, other: Table) -> Bool {
   @blocks.size == other.blocks.size and @probes() == other.probes()
 }
 
+// Whether the tables have the same bits, whichever of those are still in a backlog.
+pub spec fn Table.is_same_as(self, other: Table) -> Bool {
+  @has_shape_of(other) and every index in 0..@blocks.size {
+    every at: u32 { @is_set(index, at) == other.is_set(index, at) }
+  }
+}
+
+pub proof fn same_blocks(first: Table, second: Table) {
+  require first.is_same_as(second)
+  claim every index in 0..first.block_count() {
+    first.block_at(index) == second.block_at(index)
+  } by {
+    block.equal_if_same_bits(first.block_at(index), second.block_at(index))
+  }
+}
+
 // Whether the table has the bits that `before` has, and the hash's own, and no others.
 pub spec fn Table.is_with(self, before: Table, hash: u64) -> Bool {
   @has_shape_of(before) and every index in 0..@blocks.size {
