@@ -1,0 +1,37 @@
+// Lemmas about the saved form. None of this is compiled.
+
+part of saved
+
+// A saved form stands for only one set of bits.
+pub proof fn is_unambiguous(input: [u8], first: Table, second: Table) {
+  require stores(input, first), stores(input, second)
+  claim first.is_same_as(second)
+
+  prove every index in 0..first.block_count() {
+    every at: u32 { first.is_set(index, at) == second.is_set(index, at) }
+  }
+}
+
+// A set of bits has only one saved form.
+pub proof fn is_unique(one: [u8], other: [u8], first: Table, second: Table) {
+  require stores(one, first), stores(other, second), first.is_same_as(second)
+  claim one == other
+
+  table.same_blocks(first, second)
+  end = one.size - 8
+  prove one[..16] == other[..16]
+  prove every at in 0..end - 16 { one[16..end][at] == other[16..end][at] } by {
+    same_bytes(one[16..end], other[16..end], first.block_at(at / 64), at)
+  }
+
+  prove one[..end] == other[..end]
+  loads_same(one, end, other, end)
+}
+
+proof fn same_bytes(one: [u8], other: [u8], found: Block, at: Size) {
+  require has_block(one, at / 64, found), has_block(other, at / 64, found)
+  claim one[at] == other[at]
+
+  start = 64 * (at / 64) + 4 * (at % 64 / 4)
+  prove one.load_le32(start) == other.load_le32(start)
+}
