@@ -71,6 +71,7 @@ Stet has no way to ask for aligned memory. In the lists that were measured, bloc
 - A batch of adds leaves just what single adds would, and a batch of queries gives the same answers as single ones.
 - Two filters with one saved form have the same bits, backlog or not. They give the same answers and are saved as the same bytes, and still do after the same adds.
 - What `to_bytes` returns always loads with `from_bytes`, and gives the same answer for every label.
+- `save` writes the bytes that `to_bytes` returns, in order and with none left out. It fails just if a write does, and then writes no more. Neither call has a panic of its own.
 - `from_bytes` refuses a saved filter that has lost any of its end.
 - `from_bytes` accepts exactly the inputs that have a possible header, the size that it gives and a matching CRC-64. No input makes it panic.
 - Adding and checking labels allocate nothing, and never panic, provided that `answers` is as long as the batch.
@@ -80,7 +81,7 @@ proved.stet has the rules that span several calls.
 
 ## What's only tested
 - **The false alarm rate.** A hash that spread labels badly, or a filter that was too small, would meet the proofs. The sizing is compared with a separate calculation, and the rate is measured at full size. It's a matter of chance, so a few small filters in a hundred may end up over their target.
-- **`save` and `Filter.load`.** They're compared with `to_bytes` and `from_bytes`, on whole, cut and damaged input.
+- **`Filter.load`.** It's compared with `from_bytes`, on whole, cut and damaged input.
 - **That damage changes the checksum.** The tests flip each bit of a saved filter, and wipe and swap blocks. Random damage gets past a CRC-64 about once in 10^19 times.
 - **That the hash and the format stay the same,** so that a later build can load today's files. They're compared with bytes that a separate program wrote.
 - **The speed,** by test/full_size.sh, which runs bench/main.stet. test/day.sh runs the day, and checks how many labels it reports.

@@ -241,6 +241,7 @@ pub proof fn alike_if_same(first: Filter, second: Filter) {
 // Returns the filter's saved form, which is the same on every machine.
 pub fn Filter.to_bytes(self) -> List<u8> {
   claim @is_saved_as(result)
+  claim never panics
 
   saved.encode(@bits)
 }
@@ -261,6 +262,17 @@ const piece_blocks = 4096
 //
 //     io.save_with(path, write => filter.save(write))
 pub fn Filter.save<E>(self, write: fn([u8]) fails E) fails E {
+  // Each piece is the next part of what `to_bytes` returns, and none is left out.
+  claim before saved.write_piece(at, piece, _) {
+    saved.has_written(at) and appears_at(@to_bytes(), piece, at)
+  } except [write]
+
+  claim if succeeds { saved.has_written(@to_bytes().size) } except [write]
+
+  // It fails just if `write` does, and then writes no more.
+  claim fails == (saved.write_piece failed _) except [write]
+  claim before saved.write_piece(_, _, _) { saved.write_piece never failed } except [write]
+
   saved.encode_in_pieces(@bits, piece_blocks, write)
 }
 

@@ -1,6 +1,7 @@
 // Rules that span several calls. Each function makes the real calls, and is proved to return true.
 
 import ./bloom { Filter, Fingerprint }
+import ./core/saved
 
 // A label that was added is found by both kinds of query, whatever is added after it.
 pub fn is_never_missed(
@@ -102,4 +103,27 @@ pub fn is_refused_if_cut(filter: Filter, kept: Size) -> Bool {
   if kept >= whole.size { return true }
   _ = Filter.from_bytes(whole[..kept]) catch _ { return true }
   false
+}
+
+// A function that takes a closure is proved for the closures that it's given. Nothing is known
+// about this port's answers, so a closure that calls it stands for any that a user might write.
+pub port Medium {
+  write(piece: [u8]) -> Bool
+}
+
+pub data Broken {}
+
+spec fn has_passed_on_last_piece() -> Bool {
+  last saved.write_piece(_, piece, _) returned _ and last Medium.write(piece) returned true
+}
+
+// `save` keeps its claims whichever write fails, and has no panic of its own. Those claims are
+// about the calls of `write_piece`, so this shows that `write` gets just those pieces.
+pub fn saves_to_anything(filter: Filter) {
+  claim never panics
+  claim if succeeds { Medium.write.calls.size == saved.write_piece.calls.size }
+  claim before saved.write_piece(at, _, _) { at == 0 or has_passed_on_last_piece() }
+  claim if succeeds { has_passed_on_last_piece() }
+
+  filter.save(piece => if not Medium.write(piece) { fail Broken {} })
 }

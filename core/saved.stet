@@ -153,24 +153,52 @@ pub fn decode(input: [u8]) -> Table fails LoadError {
   Table.new(blocks, shape.probes)
 }
 
+// Returns where a block starts in the saved form.
+inline fn offset_of(index: Size) -> Int { header_size + index * block.bytes }
+
+// A claim can't name a parameter's calls, so `write` is only ever called through here. `_at` says
+// where the piece belongs, for those claims.
+inline fn write_piece<E>(_at: Size, piece: [u8], write: fn([u8]) fails E) fails E { write(piece) }
+
+// Whether the pieces that have been written end at this offset.
+pub spec fn has_written(size: Int) -> Bool {
+  (size == 0 and not write_piece returned _)
+    or (last write_piece(at, piece, _) returned _ and at + piece.size == size)
+}
+
 // Passes the bytes that `encode` would return to `write`, up to `piece_blocks` blocks at a time.
 pub fn encode_in_pieces<E>(bits: Table, piece_blocks: Size, write: fn([u8]) fails E) fails E {
   require piece_blocks >= 1
+  spec whole = encode(bits)
+  claim before write_piece(at, piece, _) {
+    has_written(at) and appears_at(whole, piece, at)
+  } except [write]
+
+  claim if succeeds { has_written(whole.size) } except [write]
 
   header = header_of(bits)
-  write(header)
+  prove header[..] == whole[..header_size]
+  write_piece(0, header, write)
 
   count = bits.block_count()
-  var checksum = crc.crc64(0, header)
+  var checksum = crc.crc64(0, header), first: Size = 0
   var buffer = List.filled(min(piece_blocks, count) * block.bytes, u8(0))
-  for first in 0..count by piece_blocks {
-    edit piece = buffer[..min(piece_blocks, count - first) * block.bytes]
+  while first < count {
+    invariant first <= count and has_written(offset_of(first))
+    invariant checksum == crc.crc64_of(0, whole[..offset_of(first)])
+
+    end = min(first + piece_blocks, count)
+    edit piece = buffer[..(end - first) * block.bytes]
     write_blocks(bits, first, edit piece)
+    proof is_part_of_whole(whole, bits, first, end, piece)
+    proof checksum_continues(whole, offset_of(first), offset_of(end))
     checksum = crc.crc64(checksum, piece)
-    write(piece)
+    write_piece(offset_of(first), piece, write)
+    first = end
   }
 
-  write(checksum.le_bytes())
+  prove checksum.le_bytes()[..] == whole[offset_of(count)..]
+  write_piece(offset_of(count), checksum.le_bytes(), write)
 }
 
 // Does what `decode` would with the `size` bytes that `read_at` gives, up to `piece_blocks` blocks

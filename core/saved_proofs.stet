@@ -35,3 +35,26 @@ proof fn same_bytes(one: [u8], other: [u8], found: Block, at: Size) {
   start = 64 * (at / 64) + 4 * (at % 64 / 4)
   prove one.load_le32(start) == other.load_le32(start)
 }
+
+// A piece that has some of a table's blocks is that part of its saved form.
+proof fn is_part_of_whole(whole: [u8], bits: Table, first: Size, end: Size, piece: [u8]) {
+  require stores(whole, bits), first <= end <= bits.block_count(), piece.size == 64 * (end - first)
+  require every index in 0..end - first { has_block(piece, index, bits.block_at(first + index)) }
+  claim piece == whole[offset_of(first)..offset_of(end)]
+
+  wanted = whole[offset_of(first)..offset_of(end)]
+  prove every at in 0..piece.size { piece[at] == wanted[at] } by {
+    prove has_block(whole[16..whole.size - 8], first + at / 64, bits.block_at(first + at / 64))
+    same_bytes(piece, wanted, bits.block_at(first + at / 64), at)
+  }
+}
+
+// A checksum can be worked out a piece at a time.
+proof fn checksum_continues(input: [u8], from: Int, to: Int) {
+  require 0 <= from <= to <= input.size
+  decreases to
+  claim crc.crc64_of(crc.crc64_of(0, input[..from]), input[from..to])
+    == crc.crc64_of(0, input[..to])
+
+  if from < to { checksum_continues(input, from, to - 1) }
+}
