@@ -285,5 +285,27 @@ pub fn Filter.save<E>(self, write: fn([u8]) fails E) fails E {
 //     filter = Filter.load(file.size(), (at, edit buffer) => file.read_at(at, edit buffer))
 pub fn Filter.load<E>(size: Size, read_at: fn(Size, edit [u8]) -> Int fails E) -> Filter
     fails LoadError | E {
+  // If it succeeds, every piece was read in full, and the filter is the one that they're the saved
+  // form of. So it refuses all that `from_bytes` would.
+  claim if succeeds { saved.read_piece never failed } except [read_at]
+  claim every input: List<u8> {
+    if succeeds and saved.has_read_from(input) {
+      size <= input.size and result.is_saved_as(input[..size])
+    }
+  } except [read_at]
+
+  // It refuses nothing else, unless a read fails or comes up short.
+  claim every input: List<u8> {
+    if fails
+        and saved.has_read_from(input)
+        and saved.read_piece never failed
+        and size <= input.size {
+      not saved.is_intact(input[..size])
+    }
+  } except [read_at]
+
+  // It never asks for a byte past the size that it was given.
+  claim before saved.read_piece(at, piece, _) { at + piece.size <= size } except [read_at]
+
   Filter.of(saved.decode_in_pieces(size, piece_blocks, read_at))
 }

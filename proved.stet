@@ -1,5 +1,6 @@
 // Rules that span several calls. Each function makes the real calls, and is proved to return true.
 
+import io
 import ./bloom { Filter, Fingerprint }
 import ./core/saved
 
@@ -35,14 +36,17 @@ pub fn starts_empty(capacity: Size, false_alarm_rate: F64, label: [u8]) -> Bool 
   not filter.might_contain(label)
 }
 
-// A saved filter always loads, and then gives the same answer for every label.
+// A saved filter always loads, whole or in pieces, and then gives the same answer for every label.
 pub fn loads_with_the_same_answers(filter: Filter, label: [u8]) -> Bool {
   claim succeeds and result
 
   whole = filter.to_bytes()
   loaded = Filter.from_bytes(whole)
+  in_pieces = load_in_pieces(whole)
   proof bloom.same_if_saved_alike(filter, loaded, whole)
-  loaded.might_contain(label) == filter.might_contain(label)
+  proof bloom.same_if_saved_alike(filter, in_pieces, whole)
+  answer = filter.might_contain(label)
+  loaded.might_contain(label) == answer and in_pieces.might_contain(label) == answer
 }
 
 // One call that adds labels.
@@ -95,20 +99,33 @@ pub fn batch_is_like_single_adds(start: Filter, labels: [List<u8>], asked: [u8])
     and singly.to_bytes() == batched.to_bytes()
 }
 
+fn is_loaded_whole(input: [u8]) -> Bool {
+  _ = Filter.from_bytes(input) catch _ { return false }
+  true
+}
+
+fn is_loaded_in_pieces(input: [u8]) -> Bool {
+  _ = load_in_pieces(input) catch _ { return false }
+  true
+}
+
+fn is_refused(input: [u8]) -> Bool {
+  not is_loaded_whole(input) and not is_loaded_in_pieces(input)
+}
+
 // A saved filter that has lost any of its end is refused.
 pub fn is_refused_if_cut(filter: Filter, kept: Size) -> Bool {
   claim result
 
   whole = filter.to_bytes()
-  if kept >= whole.size { return true }
-  _ = Filter.from_bytes(whole[..kept]) catch _ { return true }
-  false
+  kept >= whole.size or is_refused(whole[..kept])
 }
 
 // A function that takes a closure is proved for the closures that it's given. Nothing is known
 // about this port's answers, so a closure that calls it stands for any that a user might write.
 pub port Medium {
   write(piece: [u8]) -> Bool
+  read_at(at: Size, edit buffer: [u8]) -> Int?
 }
 
 pub data Broken {}
@@ -126,4 +143,51 @@ pub fn saves_to_anything(filter: Filter) {
   claim if succeeds { has_passed_on_last_piece() }
 
   filter.save(piece => if not Medium.write(piece) { fail Broken {} })
+}
+
+// `load` keeps its claims and has no panic of its own, whatever size it's given, and whatever
+// bytes, counts and failures its reads come back with.
+pub fn loads_from_anything(size: Size) -> Filter {
+  claim never panics
+
+  Filter.load(size, (at, edit buffer) => Medium.read_at(at, edit buffer) else fail Broken {})
+}
+
+// Given the same bytes, `load` accepts just what `from_bytes` does, and makes the same filter.
+pub fn load_in_pieces(input: [u8]) -> Filter {
+  claim never panics
+
+  // These meet the conditions in `load`'s own claims.
+  claim saved.has_read_from(input)
+  claim saved.read_piece never failed
+
+  claim succeeds == saved.is_intact(input)
+  claim if succeeds { result.is_saved_as(input) }
+
+  Filter.load(input.size, (at, edit buffer) => {
+    got = input[min(at, input.size)..].first_items(buffer.size)
+    buffer[..got.size].copy_from(got)
+    got.size
+  })
+}
+
+// So it does from a file, unless that can't be read or changes meanwhile.
+pub fn load_file(path: Path) -> Filter {
+  claim never uses files except [files.read]
+  claim every contents: List<u8> {
+    if io.holds(path.display(), contents) { saved.has_read_from(contents) }
+  }
+
+  claim every contents: List<u8> {
+    if io.holds(path.display(), contents) {
+      if succeeds {
+        result.is_saved_as(contents)
+      } else {
+        fails io.Error or not saved.is_intact(contents)
+      }
+    }
+  }
+
+  file = io.open(path)
+  Filter.load(file.size(), (at, edit buffer) => file.read_at(at, edit buffer))
 }

@@ -74,6 +74,7 @@ inline fn read_block(input: [u8], index: Size) -> Block {
 // Appends the blocks that the input holds.
 fn read_blocks(input: [u8], edit blocks: List<Block>) {
   claim blocks.size == old blocks.size + input.size / block.bytes
+  claim blocks[..old blocks.size] == old blocks
   claim every index in 0..input.size / block.bytes {
     has_block(input, index, blocks[old blocks.size + index])
   }
@@ -201,6 +202,17 @@ pub fn encode_in_pieces<E>(bits: Table, piece_blocks: Size, write: fn([u8]) fail
   write_piece(offset_of(count), checksum.le_bytes(), write)
 }
 
+// Fills the piece with the bytes at an offset. `read_at` is only ever called through here.
+inline fn read_piece<E>(at: Size, edit piece: [u8], read_at: fn(Size, edit [u8]) -> Int fails E)
+    fails LoadError | E {
+  if read_at(at, edit piece) != piece.size { fail LoadError.truncated }
+}
+
+// Whether each piece that has been read is what the input has at that offset.
+pub spec fn has_read_from(input: [u8]) -> Bool {
+  every read_piece(at, piece, _) returned _ { appears_at(input, piece, at) }
+}
+
 // Does what `decode` would with the `size` bytes that `read_at` gives, up to `piece_blocks` blocks
 // at a time.
 pub fn decode_in_pieces<E>(
@@ -209,26 +221,47 @@ pub fn decode_in_pieces<E>(
   read_at: fn(Size, edit [u8]) -> Int fails E,
 ) -> Table fails LoadError | E {
   require piece_blocks >= 1
+  claim every input: List<u8> {
+    if succeeds and has_read_from(input) { size <= input.size and stores(input[..size], result) }
+  } except [read_at]
+
+  claim every input: List<u8> {
+    if fails and has_read_from(input) and read_piece never failed and size <= input.size {
+      not is_intact(input[..size])
+    }
+  } except [read_at]
 
   var header = List.filled(min(size, header_size), u8(0))
-  if read_at(0, edit header) != header.size { fail LoadError.truncated }
+  read_piece(0, edit header, read_at)
   shape = read_header(header, size)
 
-  var checksum = crc.crc64(0, header), blocks = List<Block>()
-  blocks.reserve_exact(table.room_for(shape.blocks))
-  var buffer = List.filled(min(piece_blocks, shape.blocks) * block.bytes, u8(0))
-  for first in 0..shape.blocks by piece_blocks {
-    edit piece = buffer[..min(piece_blocks, shape.blocks - first) * block.bytes]
-    if read_at(header_size + first * block.bytes, edit piece) != piece.size {
-      fail LoadError.truncated
+  count = shape.blocks
+  var checksum = crc.crc64(0, header), first: Size = 0, blocks = List<Block>()
+  blocks.reserve_exact(table.room_for(count))
+  var buffer = List.filled(min(piece_blocks, count) * block.bytes, u8(0))
+  while first < count {
+    invariant first <= count and blocks.size == first
+    invariant every input: List<u8> {
+      if has_read_from(input) { is_read_so_far(input, header, blocks, checksum) }
     }
 
+    end = min(first + piece_blocks, count)
+    edit piece = buffer[..(end - first) * block.bytes]
+    read_piece(offset_of(first), edit piece, read_at)
+    spec (blocks_before, checksum_before) = (blocks, checksum)
     checksum = crc.crc64(checksum, piece)
     read_blocks(piece, edit blocks)
+    prove every input: List<u8> {
+      if has_read_from(input) { is_read_so_far(input, header, blocks, checksum) }
+    } by {
+      one_more_piece(input, header, blocks_before, checksum_before, piece, blocks)
+    }
+
+    first = end
   }
 
   var last = [u8(0); checksum_size]
-  if read_at(size - checksum_size, edit last) != checksum_size { fail LoadError.truncated }
+  read_piece(offset_of(count), edit last, read_at)
   if last.load_le64(0) != checksum { fail LoadError.damaged }
   Table.new(blocks, shape.probes)
 }

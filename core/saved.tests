@@ -57,6 +57,19 @@ test "a cut, lengthened or damaged input is refused in pieces, for the same reas
   }
 }
 
+// The rest of the buffer may hold just the right bytes, left over from the piece before.
+test "a read that comes up short, or reports too much, is refused" {
+  whole = encode(Table.empty(3, 6))
+  bad_read = each(0..5)
+  error = each(-1, 1)
+  var reads = 0
+  expect decode_in_pieces(whole.size, 1, (at, edit buffer) => {
+    buffer.copy_from(whole[at..at + buffer.size])
+    reads += 1
+    if reads - 1 == bad_read { buffer.size + error } else { buffer.size }
+  }) fails LoadError.truncated
+}
+
 test "an input that ends before the size that was given is truncated" {
   whole = encode(table_of([1 << 63], 3, 6))
   for size in 0..whole.size {

@@ -58,3 +58,41 @@ proof fn checksum_continues(input: [u8], from: Int, to: Int) {
 
   if from < to { checksum_continues(input, from, to - 1) }
 }
+
+// Whether the input starts with this header and these blocks, and this is their checksum.
+spec fn is_read_so_far(input: [u8], header: [u8], blocks: [Block], checksum: u64) -> Bool {
+  end = 16 + 64 * blocks.size
+  end <= input.size
+    and input[..16] == header
+    and checksum == crc.crc64_of(0, input[..end])
+    and every index in 0..blocks.size { has_block(input[16..end], index, blocks[index]) }
+}
+
+proof fn one_more_piece(
+  input: [u8],
+  header: [u8],
+  before: [Block],
+  checksum: u64,
+  piece: [u8],
+  after: [Block],
+) {
+  require is_read_so_far(input, header, before, checksum)
+  require appears_at(input, piece, 16 + 64 * before.size)
+  require piece.size == 64 * (after.size - before.size), after[..before.size] == before
+  require every index in 0..after.size - before.size {
+    has_block(piece, index, after[before.size + index])
+  }
+
+  claim is_read_so_far(input, header, after, crc.crc64_of(checksum, piece))
+
+  (start, end) = (16 + 64 * before.size, 16 + 64 * after.size)
+  prove piece == input[start..end]
+  checksum_continues(input, start, end)
+  prove every index in 0..after.size { has_block(input[16..end], index, after[index]) } by {
+    if index < before.size {
+      prove has_block(input[16..start], index, before[index])
+    } else {
+      prove has_block(piece, index - before.size, after[index])
+    }
+  }
+}
