@@ -72,7 +72,7 @@ Stet has no way to ask for aligned memory. In the lists that were measured, bloc
 - Two filters with one saved form have the same bits, backlog or not. They give the same answers and are saved as the same bytes, and still do after the same adds.
 - What `to_bytes` returns always loads, with `from_bytes` or `Filter.load`, and gives the same answer for every label.
 - `save` writes the bytes that `to_bytes` returns, in order and with none left out. It fails just if a write does, and then writes no more. Neither call has a panic of its own.
-- Both refuse a saved filter that has lost any of its end.
+- Both refuse a saved filter that has lost any of its end, has anything after it, or has any one byte changed.
 - Both accept exactly the inputs that have a possible header, the size that it gives and a matching CRC-64. No input makes them panic, and nor does any answer from `read_at`. For `Filter.load`, that's proved of bytes in memory, and of a file that can be read and doesn't change meanwhile.
 - Adding and checking labels allocate nothing, and never panic, provided that `answers` is as long as the batch.
 - The fast code gives every label the hash that core/plain_hash.stet defines.
@@ -82,6 +82,6 @@ proved.stet has the rules that span several calls.
 ## What's only tested
 - **The false alarm rate.** A hash that spread labels badly, or a filter that was too small, would meet the proofs. The sizing is compared with a separate calculation, and the rate is measured at full size. It's a matter of chance, so a few small filters in a hundred may end up over their target.
 - **Which reason a refusal gives,** such as `:truncated` or `:damaged`. `Filter.load` is compared with `from_bytes` on cut and damaged input.
-- **That damage changes the checksum.** The tests flip each bit of a saved filter, and wipe and swap blocks. Random damage gets past a CRC-64 about once in 10^19 times.
+- **That damage to several bytes changes the checksum.** The tests wipe and swap blocks. Random damage gets past a CRC-64 about once in 10^19 times.
 - **That the hash and the format stay the same,** so that a later build can load today's files. They're compared with bytes that a separate program wrote.
 - **The speed,** by test/full_size.sh, which runs bench/main.stet. test/day.sh runs the day, and checks how many labels it reports.

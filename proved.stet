@@ -121,6 +121,24 @@ pub fn is_refused_if_cut(filter: Filter, kept: Size) -> Bool {
   kept >= whole.size or is_refused(whole[..kept])
 }
 
+// So is one that has anything after it.
+pub fn is_refused_if_lengthened(filter: Filter, extra: [u8]) -> Bool {
+  claim result
+
+  extra.is_empty() or is_refused(filter.to_bytes() + extra)
+}
+
+// So is one that has any one byte changed, in its header, its blocks or its checksum.
+pub fn is_refused_if_changed(filter: Filter, at: Size, byte: u8) -> Bool {
+  claim result
+
+  var damaged = filter.to_bytes()
+  if at >= damaged.size or damaged[at] == byte { return true }
+  proof saved.shows_change(damaged, at, byte)
+  damaged[at] = byte
+  is_refused(damaged)
+}
+
 // A function that takes a closure is proved for the closures that it's given. Nothing is known
 // about this port's answers, so a closure that calls it stands for any that a user might write.
 pub port Medium {

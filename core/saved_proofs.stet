@@ -36,6 +36,22 @@ proof fn same_bytes(one: [u8], other: [u8], found: Block, at: Size) {
   prove one.load_le32(start) == other.load_le32(start)
 }
 
+// No two intact inputs differ in just one byte.
+pub proof fn shows_change(input: [u8], at: Size, byte: u8) {
+  require is_intact(input), at < input.size, byte != input[at]
+  claim not is_intact(input.with_item_at(at, byte))
+
+  changed = input.with_item_at(at, byte)
+  end = input.size - 8
+  loads_same(input, end, changed, end)
+  if at < end {
+    prove changed[..end] == input[..end].with_item_at(at, byte)
+    crc.crc64_shows_change(0, input[..end], at, byte)
+  } else {
+    prove changed[..end] == input[..end]
+  }
+}
+
 // A piece that has some of a table's blocks is that part of its saved form.
 proof fn is_part_of_whole(whole: [u8], bits: Table, first: Size, end: Size, piece: [u8]) {
   require stores(whole, bits), first <= end <= bits.block_count(), piece.size == 64 * (end - first)
