@@ -65,6 +65,11 @@ pub spec fn Filter.is_empty(self) -> Bool { @bits.is_empty() }
 // Makes an empty filter that keeps to a false alarm rate, such as 0.01 for 1%, until it holds
 // `capacity` different labels. It takes all of its memory now.
 pub fn Filter.new(capacity: Size, false_alarm_rate: F64) -> Filter fails PlanError {
+  claim never panics
+  claim if succeeds {
+    result.size_in_bytes() == bytes_needed(capacity, false_alarm_rate)
+  }
+
   claim if succeeds { result.is_empty() }
   claim if succeeds {
     every label: Fingerprint { not result.reports(label) }
@@ -78,6 +83,8 @@ pub fn Filter.new(capacity: Size, false_alarm_rate: F64) -> Filter fails PlanErr
 
 // Returns the memory that `Filter.new` would take, so that a caller can check it first.
 pub fn bytes_needed(capacity: Size, false_alarm_rate: F64) -> Size fails PlanError {
+  claim never panics
+
   plan(capacity, false_alarm_rate).blocks * block.bytes
 }
 

@@ -43,10 +43,15 @@ pub fn smallest_shape(capacity: Size, target: F64) -> Shape? {
 fn fewest_blocks(capacity: Size, target: F64, probes: Probes) -> BlockCount? {
   var low: BlockCount = try textbook_blocks(capacity, target, probes), high: BlockCount = max_blocks
   rates = BlockRates.new(probes, highest_load(capacity, low))
+  proof more_blocks_less_load(capacity, low, high)
   if rates.unlucky_rate(capacity, high) > target { return none }
 
   while low < high {
+    invariant highest_load(capacity, low) < rates.means.size
+
     middle = (low + high) / 2
+    proof more_blocks_less_load(capacity, low, middle)
+    proof more_blocks_less_load(capacity, low, middle + 1)
     if rates.unlucky_rate(capacity, middle) <= target { high = middle } else { low = middle + 1 }
   }
 
@@ -68,10 +73,22 @@ fn highest_load(capacity: Size, blocks: BlockCount) -> Size {
   min(capacity, mean + 12 * (mean.isqrt() + 1) + 40)
 }
 
+// So the rates that are worked out for the fewest blocks cover the whole search.
+proof fn more_blocks_less_load(capacity: Size, fewer: BlockCount, more: BlockCount) {
+  require fewer <= more
+  claim highest_load(capacity, more) <= highest_load(capacity, fewer)
+
+  prove capacity.ceil_div(more) <= capacity.ceil_div(fewer)
+  prove capacity.ceil_div(more).isqrt() <= capacity.ceil_div(fewer).isqrt()
+}
+
 // The mean of one block's false alarm rate, and the mean of its square, at each load.
 type BlockRates { means: List<F64>, squares: List<F64> }
+  claim @means.size == @squares.size
 
 fn BlockRates.new(probes: Probes, max_load: Size) -> BlockRates {
+  claim result.means.size == max_load + 1
+
   // The square of a block's rate is the chance that it passes two queries.
   BlockRates {
     means: pass_chances(probes, probes, max_load),
@@ -81,6 +98,8 @@ fn BlockRates.new(probes: Probes, max_load: Size) -> BlockRates {
 
 // Returns the mean rate of a full filter, plus the safety margin.
 fn BlockRates.unlucky_rate(self, capacity: Size, blocks: BlockCount) -> F64 {
+  proved require highest_load(capacity, blocks) < @means.size
+
   var mean = 0.0, square = 0.0
   for load, chance in load_chances(capacity, blocks) {
     mean += chance * @means[load]
@@ -95,6 +114,8 @@ fn BlockRates.unlucky_rate(self, capacity: Size, blocks: BlockCount) -> F64 {
 
 // Returns the chance of each load, up to the highest that matters.
 fn load_chances(capacity: Size, blocks: BlockCount) -> List<F64> {
+  claim result.size == highest_load(capacity, blocks) + 1
+
   if blocks == 1 {
     return List.filled_by(capacity + 1, load => F64(Int(load == capacity)))
   }
@@ -111,6 +132,8 @@ fn load_chances(capacity: Size, blocks: BlockCount) -> List<F64> {
 
 // Returns, for each load, the chance that `tests` random probes all find their bits set.
 fn pass_chances(tests: Size, probes: Probes, max_load: Size) -> List<F64> {
+  claim result.size == max_load + 1
+
   // clear[n] is the chance that exactly n different bits that are tested are still clear. Its last
   // item is always zero.
   var clear = List.filled(tests + 2, 0.0)
