@@ -73,7 +73,7 @@ Stet has no way to ask for aligned memory. In the lists that were measured, bloc
 - What `to_bytes` returns always loads, with `from_bytes` or `Filter.load`, and gives the same answer for every label.
 - `save` writes the bytes that `to_bytes` returns, in order and with none left out. It fails just if a write does, and then writes no more. Neither call has a panic of its own.
 - Both refuse a saved filter that has lost any of its end, has anything after it, or has any one byte changed.
-- Both accept exactly the inputs that have a possible header, the size that it gives and a matching CRC-64. No input makes them panic, and nor does any answer from `read_at`. For `Filter.load`, that's proved of bytes in memory, and of a file that can be read and doesn't change meanwhile.
+- Both accept exactly the inputs that have a possible header, the size that it gives and a matching CRC-64. No input makes them panic, and nor does any answer from `read_at`. A read that comes up short is refused. For `Filter.load`, that's proved of bytes in memory, and of a file that can be read and doesn't change meanwhile.
 - No capacity or rate makes `Filter.new` or `bytes_needed` panic, and a new filter has the size that `bytes_needed` gave.
 - Adding and checking labels allocate nothing, and never panic, provided that `answers` is as long as the batch.
 - The fast code gives every label the hash that core/plain_hash.stet defines.

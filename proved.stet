@@ -1,4 +1,5 @@
-// Rules that span several calls. Each function makes the real calls, and is proved to return true.
+// Rules that span several calls, or that need a closure to be passed. Each function makes the real
+// calls, and each rule that returns a Bool is proved to return true.
 
 import io
 import ./bloom { Filter, Fingerprint }
@@ -167,6 +168,11 @@ pub fn saves_to_anything(filter: Filter) {
 // bytes, counts and failures its reads come back with.
 pub fn loads_from_anything(size: Size) -> Filter {
   claim never panics
+
+  // A read that doesn't fill its buffer is never overlooked.
+  claim if succeeds {
+    every Medium.read_at(_, buffer) returned count { count == buffer.size }
+  }
 
   Filter.load(size, (at, edit buffer) => Medium.read_at(at, edit buffer) else fail Broken {})
 }
