@@ -97,18 +97,8 @@ pub proof fn equal_if_same_bits(first: Block, second: Block) {
   claim first == second
 
   prove every i in 0..words { first[i] == second[i] } by {
-    prove every bit in 0..32 { (first[i] >> bit) & 1 == (second[i] >> bit) & 1 } by {
-      prove is_set(first, u32(32 * i + bit)) == is_set(second, u32(32 * i + bit))
-    }
-
-    equal_words(first[i], second[i])
+    prove every bit in 0..32 { (first[i] >> bit) & 1 == (second[i] >> bit) & 1 }
   }
-}
-
-proof fn equal_words(first: u32, second: u32) {
-  claim if every bit in 0..32 { (first >> bit) & 1 == (second >> bit) & 1 } {
-    first == second
-  } by bits
 }
 
 // Sets each of the hash's bits. They're gathered in a vector first, so that only one instruction

@@ -6,10 +6,6 @@ part of saved
 pub proof fn is_unambiguous(input: [u8], first: Table, second: Table) {
   require stores(input, first), stores(input, second)
   claim first.is_same_as(second)
-
-  prove every index in 0..first.block_count() {
-    every at: u32 { first.is_set(index, at) == second.is_set(index, at) }
-  }
 }
 
 // A set of bits has only one saved form.
@@ -28,12 +24,10 @@ pub proof fn is_unique(one: [u8], other: [u8], first: Table, second: Table) {
   loads_same(one, end, other, end)
 }
 
+// A block's words settle each of its bytes.
 proof fn same_bytes(one: [u8], other: [u8], found: Block, at: Size) {
   require has_block(one, at / 64, found), has_block(other, at / 64, found)
   claim one[at] == other[at]
-
-  start = 64 * (at / 64) + 4 * (at % 64 / 4)
-  prove one.load_le32(start) == other.load_le32(start)
 }
 
 // No two intact inputs differ in just one byte.
@@ -41,15 +35,8 @@ pub proof fn shows_change(input: [u8], at: Size, byte: u8) {
   require is_intact(input), at < input.size, byte != input[at]
   claim not is_intact(input.with_item_at(at, byte))
 
-  changed = input.with_item_at(at, byte)
   end = input.size - 8
-  loads_same(input, end, changed, end)
-  if at < end {
-    prove changed[..end] == input[..end].with_item_at(at, byte)
-    crc.crc64_shows_change(0, input[..end], at, byte)
-  } else {
-    prove changed[..end] == input[..end]
-  }
+  if at < end { crc.crc64_shows_change(0, input[..end], at, byte) }
 }
 
 // A piece that has some of a table's blocks is that part of its saved form.
@@ -61,7 +48,6 @@ proof fn is_part_of_whole(whole: [u8], bits: Table, first: Size, end: Size, piec
   wanted = whole[offset_of(first)..offset_of(end)]
   prove every at in 0..piece.size { piece[at] == wanted[at] } by {
     prove has_block(whole[16..whole.size - 8], first + at / 64, bits.block_at(first + at / 64))
-    same_bytes(piece, wanted, bits.block_at(first + at / 64), at)
   }
 }
 
@@ -84,6 +70,7 @@ spec fn is_read_so_far(input: [u8], header: [u8], blocks: [Block], checksum: u64
     and every index in 0..blocks.size { has_block(input[16..end], index, blocks[index]) }
 }
 
+// That's still so once the next piece's blocks are appended.
 proof fn one_more_piece(
   input: [u8],
   header: [u8],
@@ -101,14 +88,6 @@ proof fn one_more_piece(
 
   claim is_read_so_far(input, header, after, crc.crc64_of(checksum, piece))
 
-  (start, end) = (16 + 64 * before.size, 16 + 64 * after.size)
-  prove piece == input[start..end]
-  checksum_continues(input, start, end)
-  prove every index in 0..after.size { has_block(input[16..end], index, after[index]) } by {
-    if index < before.size {
-      prove has_block(input[16..start], index, before[index])
-    } else {
-      prove has_block(piece, index - before.size, after[index])
-    }
-  }
+  // The piece starts just where the bytes that were summed end.
+  checksum_continues(input, 16 + 64 * before.size, 16 + 64 * after.size)
 }

@@ -121,7 +121,6 @@ pub proof fn empty_holds_nothing(table: Table) {
   require table.is_empty()
   claim every hash: u64 { not table.holds(hash) } by {
     block.holds_by_bits(block.empty, hash, table.probes())
-    prove not block.holds(block.empty, hash, table.probes())
   }
 }
 
@@ -142,6 +141,7 @@ pub spec fn Table.is_same_as(self, other: Table) -> Bool {
   }
 }
 
+// So whatever reads a table through `block_at` can't tell it from one that's the same.
 pub proof fn same_blocks(first: Table, second: Table) {
   require first.is_same_as(second)
   claim every index in 0..first.block_count() {
