@@ -98,7 +98,7 @@ fn BlockRates.new(probes: Probes, max_load: Size) -> BlockRates {
 
 // Returns the mean rate of a full filter, plus the safety margin.
 fn BlockRates.unlucky_rate(self, capacity: Size, blocks: BlockCount) -> F64 {
-  proved require highest_load(capacity, blocks) < @means.size
+  require highest_load(capacity, blocks) < @means.size
 
   var mean = 0.0, square = 0.0
   for load, chance in load_chances(capacity, blocks) {
