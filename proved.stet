@@ -161,6 +161,10 @@ pub fn saves_to_anything(filter: Filter) {
   claim before saved.write_piece(at, _, _) { at == 0 or has_passed_on_last_piece() }
   claim if succeeds { has_passed_on_last_piece() }
 
+  // A write that fails is the last, and the caller hears of it.
+  claim before Medium.write(_) { not Medium.write returned false }
+  claim fails == (Medium.write returned false)
+
   filter.save(piece => if not Medium.write(piece) { fail Broken {} })
 }
 
