@@ -7,10 +7,11 @@
 ## Rules that must always hold
 1. A label that was added is always reported as possibly present, whatever is added after it.
 2. Up to the planned capacity, the false alarm rate stays near or below the target.
-3. A saved filter gives the same answers when it's loaded.
+3. A saved filter gives the same answers when it's loaded, whole or in pieces. The two still agree after the same adds, and when they're saved again.
 4. A truncated or damaged saved filter is refused, and never crashes the program that loads it.
 5. All of a label's bits are in one block of 64 bytes, and adding or checking it allocates nothing. A single add may put off setting them, but no answer or saved byte shows that.
 6. Ten million labels and fifty million queries take seconds.
+7. A new filter reports nothing. An add sets only its labels' own bits, singly or in a batch, and never panics.
 
 ## Other rules
 - A capacity counts different labels, so adding one again uses none of it. A capacity of 0 gives a filter of one block.

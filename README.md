@@ -66,23 +66,30 @@ At 0.01% the filter takes 28 MB. The day peaks at 29 MB with `save` and `load`, 
 Stet has no way to ask for aligned memory. In the lists that were measured, blocks started on a cache line whenever there were more than a few kilobytes of them. In a smaller filter a block may lie across two.
 
 ## What's proved
+Adding and checking, with or without a backlog:
 - A label that was added is reported as possibly present, singly or in a batch, whatever is added after it, and even past the capacity.
-- A new filter has no bit set, and reports no label. Adding labels, singly or in a batch, sets their own bits and no others, backlog or not. Each label's bits are all in one block.
-- A batch of adds leaves just what single adds would, and a batch of queries gives the same answers as single ones.
-- Two filters with one saved form have the same bits, backlog or not. They give the same answers and are saved as the same bytes, and still do after the same adds.
-- What `to_bytes` returns always loads, with `from_bytes` or `Filter.load`, and gives the same answer for every label.
-- `save` writes the bytes that `to_bytes` returns, in order and with none left out. It fails just if a write does, and then writes no more. Neither call has a panic of its own.
-- Both refuse a saved filter that has lost any of its end, has anything after it, or has any one byte changed.
-- Both accept exactly the inputs that have a possible header, the size that it gives and a matching CRC-64. No input makes them panic, and nor does any answer from `read_at`. A read that comes up short is refused. For `Filter.load`, that's proved of bytes in memory, and of a file that can be read and doesn't change meanwhile.
-- No capacity or rate makes `Filter.new` or `bytes_needed` panic, and a new filter has the size that `bytes_needed` gave.
-- Adding and checking labels allocate nothing, and never panic, provided that `answers` is as long as the batch.
+- A new filter has no bit set, and reports no label. An add sets its labels' own bits and no others, and each label's bits are in one block.
+- A batch of adds leaves the same bits as single adds would, and a batch of queries gives the same answers as single ones.
+- Adding and checking allocate nothing. They never panic, provided that `answers` is as long as the batch, which is checked on every call.
+- No capacity or rate makes `Filter.new` or `bytes_needed` panic, and a new filter has the size that `bytes_needed` gives.
 - The fast code gives every label the hash that core/plain_hash.stet defines.
 
-proved.stet has the rules that span several calls.
+Saving and loading:
+- `save` writes the bytes that `to_bytes` returns, in order and with none left out. It fails just if a write does, and then writes no more.
+- Those bytes always load, with `from_bytes` or `Filter.load`, and give the same answer for every label.
+- Two filters with one saved form, such as one that was saved and one that was loaded, have the same bits. They give the same answers and are saved as the same bytes, and still do after the same adds.
+- `from_bytes` and `Filter.load` accept exactly the inputs that have a possible header, the size that it gives and a matching CRC-64. So they refuse a saved filter that has lost any of its end, has anything after it, or has any one byte changed. `Filter.load` also fails if a read comes up short.
+- None of the four calls has a panic of its own, whatever the input is, and whatever `write` and `read_at` return.
+
+proved.stet has the rules that span several calls. The proofs stop here:
+- **Your `write` and `read_at`.** The bytes are followed as far as `write`, and not to the disk. What `Filter.load` accepts is proved for bytes in memory, and for a file that can be read and doesn't change meanwhile. Another `read_at` has to give the bytes at the offset that it's asked for.
+- **Which bits are a label's own.** The claims ask the code's `Table.index_of` and `block.position`, so they'd hold for a poor choice too.
+- **Memory and time.** The proofs suppose that neither runs out, and rely on the claims of Stet's own library, such as its CRC.
 
 ## What's only tested
 - **The false alarm rate.** A hash that spread labels badly, or a filter that was too small, would meet the proofs. The sizing is compared with a separate calculation, and the rate is measured at full size. It's a matter of chance, so a few small filters in a hundred may end up over their target.
-- **Which reason a refusal gives,** such as `:truncated` or `:damaged`. `Filter.load` is compared with `from_bytes` on cut and damaged input.
+- **Which plans are refused.** A `Filter.new` that refused every plan would meet the proofs.
+- **Which reason a load gives for a refusal,** such as `:truncated` or `:damaged`. `Filter.load` is compared with `from_bytes` on cut and damaged input, which also checks that it asks for offsets in order.
 - **That damage to several bytes changes the checksum.** The tests wipe and swap blocks. Random damage gets past a CRC-64 about once in 10^19 times.
-- **That the hash and the format stay the same,** so that a later build can load today's files. They're compared with bytes that a separate program wrote.
-- **The speed,** by test/full_size.sh, which runs bench/main.stet. test/day.sh runs the day, and checks how many labels it reports.
+- **That the hash, a label's bits and the format stay the same,** so that a later build can load today's files. They're compared with bytes that a separate program wrote.
+- **The speed,** by test/full_size.sh, which runs bench/main.stet. test/day.sh runs the day, and checks how many labels it reports, both in memory and through a real file. The figures for memory were measured by hand.
