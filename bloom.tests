@@ -204,6 +204,19 @@ test "a filter is saved to a file and loaded in pieces"
   expect loaded == Filter.from_bytes(filter.to_bytes())
 }
 
+// Loads from a source that's said to have `size` bytes, as a download or a stream may be.
+fn load_as_if(size: Size, input: [u8]) -> Filter {
+  Filter.load(size, (at, edit buffer) => {
+    got = input[at..].first_items(buffer.size)
+    buffer[..got.size].copy_from(got)
+    got.size
+  })
+}
+
+test "a short input that's said to be larger than memory is refused as truncated" {
+  expect load_as_if(24 + 64 * (1 << 40), forged(1, 5, 1 << 40, 1)) fails :truncated
+}
+
 type Unplugged {}
 
 test "a failure to write or read reaches the caller" {
