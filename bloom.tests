@@ -2,6 +2,7 @@ import codec
 import crc
 import io
 import system { FakeDisk }
+import tasks
 
 fn label(number: Int) -> Text { "RR{number.zero_pad(9)}GB" }
 
@@ -215,6 +216,32 @@ fn load_as_if(size: Size, input: [u8]) -> Filter {
 
 test "a short input that's said to be larger than memory is refused as truncated" {
   expect load_as_if(24 + 64 * (1 << 40), forged(1, 5, 1 << 40, 1)) fails :truncated
+}
+
+// Checks that both loads refuse an input whose header promises more blocks than it has, in no more
+// memory than 40 MB and four times its bytes. Running out of memory breaks no claim, so the proofs
+// can't show this.
+fn expect_cheap_refusal(promised: Size, real_count: Size) {
+  input = forged(1, 5, u64(promised), real_count)
+  tasks.isolated(limits: tasks.Limits { memory: (40 << 20) + 4 * input.size }, () => {
+    expect Filter.from_bytes(input) fails :truncated
+    expect load_as_if(24 + 64 * promised, input) fails :truncated
+  })
+}
+
+type Power = Int where 0 <= it <= 40
+
+test "a load takes memory for the bytes that came, and not for those that were promised" (
+  real_count: u8,
+  power: Power,
+  more: u16,
+) {
+  expect_cheap_refusal(Int(real_count) + (1 << power) + more, real_count)
+}
+
+test "a long start doesn't make a load trust the rest of a promise" {
+  set_time_limit(120s)
+  expect_cheap_refusal(each(1 << 24, 1 << 41), each(5000, 600_000))
 }
 
 type Unplugged {}
