@@ -244,6 +244,19 @@ test "a long start doesn't make a load trust the rest of a promise" {
   expect_cheap_refusal(each(1 << 24, 1 << 41), each(5000, 600_000))
 }
 
+test "a filter too large to be taken on trust still loads, with no second copy" {
+  set_time_limit(120s)
+  var filter = Filter.new(60_000_000, 0.01)
+  for number in 0..1000 { filter.add(label(number)) }
+  whole = filter.to_bytes()
+  expect whole.size > 64 << 20
+
+  tasks.isolated(limits: tasks.Limits { memory: whole.size + (2 << 20) }, () => {
+    loaded = load_as_if(whole.size, whole)
+    for number in 0..1000 { expect loaded.might_contain(label(number)) }
+  })
+}
+
 type Unplugged {}
 
 test "a failure to write or read reaches the caller" {

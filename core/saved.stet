@@ -237,7 +237,6 @@ pub fn decode_in_pieces<E>(
 
   count = shape.blocks
   var checksum = crc.crc64(0, header), first: Size = 0, blocks = List<Block>()
-  blocks.reserve_exact(table.room_for(count))
   var buffer = List.filled(min(piece_blocks, count) * block.bytes, u8(0))
   while first < count {
     invariant first <= count and blocks.size == first
@@ -248,6 +247,9 @@ pub fn decode_in_pieces<E>(
     end = min(first + piece_blocks, count)
     edit piece = buffer[..(end - first) * block.bytes]
     read_piece(offset_of(first), edit piece, read_at)
+
+    // The header agrees with `size`, but that doesn't show that so many bytes will come.
+    blocks.reserve_exact(table.room_so_far(end, count) - first)
     spec (blocks_before, checksum_before) = (blocks, checksum)
     checksum = crc.crc64(checksum, piece)
     read_blocks(piece, edit blocks)

@@ -59,6 +59,12 @@ pub fn room_for(count: sizing.BlockCount) -> Size {
   if count > 8 * megabyte { max(count, 33 * megabyte) } else { count }
 }
 
+// Returns the room to have when only some of the blocks have arrived, and the rest may never come.
+// Up to 32 MB are taken on trust, and after that the room doubles as it's filled.
+pub fn room_so_far(arrived: sizing.BlockCount, count: sizing.BlockCount) -> Size {
+  room_for(min(count, max(32 * megabyte, 1 << (arrived - 1).bit_width())))
+}
+
 pub fn Table.empty(count: sizing.BlockCount, probes: Probes) -> Table {
   claim result.block_count() == count and result.probes() == probes
   claim result.is_empty()
