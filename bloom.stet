@@ -141,7 +141,12 @@ simd fn ask(bits: Table, label: [u8]) -> Bool {
 // A label's hash, for the calls that take many labels at once. It suits any filter.
 pub type Fingerprint { hashed: u64 }
 
-pub inline fn Fingerprint.of(label: [u8]) -> Fingerprint { Fingerprint { hashed: hash.of(label) } }
+pub inline fn Fingerprint.of(label: [u8]) -> Fingerprint {
+  claim never panics
+  claim never allocates
+
+  Fingerprint { hashed: hash.of(label) }
+}
 
 // A large filter's time goes on waiting for memory, so a batch fetches this many blocks ahead.
 const lookahead = 48
