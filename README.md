@@ -71,7 +71,7 @@ Adding and checking, with or without a backlog:
 - A new filter has no bit set, and reports no label. An add sets its labels' own bits and no others, and each label's bits are in one block.
 - A batch of adds leaves the same bits as single adds would, and a batch of queries gives the same answers as single ones.
 - Adding and checking allocate nothing. They never panic, provided that `answers` is as long as the batch, which is checked on every call.
-- No capacity or rate makes `Filter.new` or `bytes_needed` panic, and a new filter has the size that `bytes_needed` gives.
+- No rate, and no capacity from 0 to 2^56, makes `Filter.new` or `bytes_needed` panic, unless memory runs out. A new filter has the size that `bytes_needed` gives.
 - The fast code gives every label the hash that core/plain_hash.stet defines.
 
 Saving and loading:
@@ -79,17 +79,19 @@ Saving and loading:
 - Those bytes always load, with `from_bytes` or `Filter.load`, and give the same answer for every label.
 - Two filters with one saved form, such as one that was saved and one that was loaded, have the same bits. They give the same answers and are saved as the same bytes, and still do after the same adds.
 - `from_bytes` and `Filter.load` accept exactly the inputs that have a possible header, the size that it gives and a matching CRC-64. So they refuse a saved filter that has lost any of its end, has anything after it, or has any one byte changed. `Filter.load` also fails if a read comes up short.
-- None of the four calls has a panic of its own, whatever the input is, and whatever `write` and `read_at` return.
+- Unless memory runs out, none of the four calls has a panic of its own, whatever the input is, and whatever `write` and `read_at` return.
 
 proved.stet has the rules that span several calls. The proofs stop here:
 - **Your `write` and `read_at`.** The bytes are followed as far as `write`, and not to the disk. What `Filter.load` accepts is proved for bytes in memory, and for a file that can be read and doesn't change meanwhile. Another `read_at` has to give the bytes at the offset that it's asked for.
 - **Which bits are a label's own.** The claims ask the code's `Table.index_of` and `block.position`, so they'd hold for a poor choice too.
-- **Memory and time.** The proofs suppose that neither runs out, and rely on the claims of Stet's own library, such as its CRC.
+- **Memory and time.** The proofs suppose that neither runs out. A plan or an input that's larger than memory stops the program, so check `bytes_needed` or the input's size if it comes from outside.
+- **Stet itself.** The proofs rely on the claims of its library, such as its CRC. That nothing is allocated is checked in this package's own native build, and not again in your program.
 
 ## What's only tested
-- **The false alarm rate.** A hash that spread labels badly, or a filter that was too small, would meet the proofs. The sizing is compared with a separate calculation, and the rate is measured at full size. It's a matter of chance, so a few small filters in a hundred may end up over their target.
+- **The false alarm rate.** A hash that spread labels badly, or a filter that was too small, would meet the proofs. The sizing is compared with a separate calculation, and the rate is measured at full size. It's a matter of chance, so about one small filter in a hundred may end up over its target. Among thousands of filters of up to 10,000 labels, the worst was 1.7 times over at 0.01%, 6 times at one in a million, and 26 times at one in a billion. `current_false_alarm_rate()`, which is also only tested, shows when one is.
 - **Which plans are refused.** A `Filter.new` that refused every plan would meet the proofs.
 - **Which reason a load gives for a refusal,** such as `:truncated` or `:damaged`. `Filter.load` is compared with `from_bytes` on cut and damaged input, which also checks that it asks for offsets in order.
+- **That a load takes memory for the bytes that come,** and not for a size that was only promised.
 - **That damage to several bytes changes the checksum.** The tests wipe and swap blocks. Random damage gets past a CRC-64 about once in 10^19 times.
 - **That the hash, a label's bits and the format stay the same,** so that a later build can load today's files. They're compared with bytes that a separate program wrote.
 - **The speed,** by test/full_size.sh, which runs bench/main.stet. test/day.sh runs the day, and checks how many labels it reports, both in memory and through a real file. The figures for memory were measured by hand.

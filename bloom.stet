@@ -63,7 +63,8 @@ pub spec fn Filter.is_same_as(self, other: Filter) -> Bool { @bits.is_same_as(ot
 pub spec fn Filter.is_empty(self) -> Bool { @bits.is_empty() }
 
 // Makes an empty filter that keeps to a false alarm rate, such as 0.01 for 1%, until it holds
-// `capacity` different labels. It takes all of its memory now.
+// `capacity` different labels. It reserves all of its memory now, and the program stops if there
+// isn't that much. The system may only supply the pages as labels are added.
 pub fn Filter.new(capacity: Size, false_alarm_rate: F64) -> Filter fails PlanError {
   claim never panics
   claim if succeeds {
@@ -291,7 +292,7 @@ pub fn Filter.save<E>(self, write: fn([u8]) fails E) fails E {
 // Loads a saved form of `size` bytes in pieces, and so takes half the memory that `from_bytes`
 // does. `read_at` has to fill a buffer with the bytes at an offset, and return how many it got.
 // Offsets are asked for in order, and a buffer that isn't filled means that the input was
-// truncated.
+// truncated. An input that's really as long as `size` takes that much memory, even if it's damaged.
 //
 //     file = io.open(path)
 //     filter = Filter.load(file.size(), (at, edit buffer) => file.read_at(at, edit buffer))
