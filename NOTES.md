@@ -1,10 +1,7 @@
 # Notes
 
 ## Open questions
-- The spec doesn't say what happens past the planned capacity. The filter keeps taking labels, since refusing one would lose a redirection, and its false alarm rate rises above the target.
-- The spec doesn't say whether `rr1` and `RR1` are one label. Labels are compared byte for byte, so the caller has to spell a label the same way when it's added and when it's checked.
-- How near the target does a small filter have to stay? Its rate depends on which labels it gets. At targets of one in a million or less, an unlucky one is several times over, and README.md has the figures. A wider margin would make that rarer, and small filters larger.
-- Should there be a limit on a filter's memory? The spec gives none, so a plan or a saved input that's larger than the machine's memory stops the program. Callers have to check `bytes_needed`, or the input's size. The alternative is a limit that `Filter.new` and `Filter.load` take, and fail past.
+- What if an update's two filters differ, but their stamps agree? The ticket accepts that chance, and also says that the earlier filter always becomes the later one. Applying follows the ticket's order, so the answer is "already current", and the new labels are missing. By accident that's about one update in 10^19, but someone who chooses the labels could arrange it. The alternative is to refuse to make such an update.
 
 ## Rules that must always hold
 1. A label that was added is always reported as possibly present, whatever is added after it.
@@ -14,8 +11,19 @@
 5. All of a label's bits are in one block of 64 bytes, and adding or checking it allocates nothing. A single add may put off setting them, but no answer or saved byte shows that.
 6. Ten million labels and fifty million queries take seconds.
 7. A new filter reports nothing. An add sets only its labels' own bits, singly or in a batch, and never panics.
+8. A sorter that holds an update's earlier filter always accepts it, and then saves as the later filter's bytes, barring the chance above.
+9. No merge or update loses a label. After a merge, the receiver saves as if both filters' labels had been added to it. An update that was edited on purpose never clears a bit or crashes the program.
+10. A refused merge or update changes nothing. An update that's cut short or damaged is always refused, and never as out of step.
+11. Filters that save as the same bytes have the same stamp, on every machine. Others have different ones, barring the chance that two 64-bit checksums agree.
+12. Merges, stamps and updates count a label from the moment that it's added. An update is applied in place, with no second copy of the filter.
+13. No update is more than 100 bytes longer than the saved filter. For ten million labels at 1%, it takes at most 100 bytes and 16 for each label added in between. There a stamp, a merge, and making or applying an update of a thousand labels each take under a tenth of a second.
 
 ## Other rules
+- Two filters match if they have the same size and number of probes, whatever was planned. Merging others, or making an update between them, is refused as mismatched. Otherwise making one is refused as losing labels if the earlier filter has a bit that the later lacks.
+- Applying an update first refuses bytes that aren't a whole, sound update, as reading its stamps does. Then it's "already current" if the filter's stamp is the update's end, "applied" if it's the start, and otherwise out of step.
+- An update with extra bytes after it is refused as damaged. One whose length was damaged upward may be reported as truncated.
+- A filter keeps taking labels past its capacity, and its false alarm rate then rises above the target.
+- Labels are compared byte for byte, so `rr1` and `RR1` are two labels.
 - A capacity counts different labels, so adding one again uses none of it. A capacity of 0 gives a filter of one block.
 - A plan is out of reach if its rate is no more than capacity / 2^64, which is how often hashes collide, or if it needs more than 2^47 bytes.
 - A saved filter with extra bytes after it is refused as damaged. One whose block count was damaged upward may be reported as truncated.
