@@ -33,6 +33,14 @@ PlanError is Shown {
   }
 }
 
+// Why two filters couldn't be combined. They *match* if they have the same size and the same number
+// of probes, whatever was planned.
+pub type MatchError = | mismatched
+
+MatchError is Shown {
+  fn text(self) -> Text { "the filters differ in their size or their number of probes" }
+}
+
 pub type Filter { bits: Table, pub readonly probes: Probes } where probes == bits.probes()
 
 fn Filter.of(take bits: Table) -> Filter {
@@ -321,4 +329,11 @@ pub fn Filter.load<E>(size: Size, read_at: fn(Size, edit [u8]) -> Int fails E) -
   claim before saved.read_piece(at, piece, _) { at + piece.size <= size } except [read_at]
 
   Filter.of(saved.decode_in_pieces(size, piece_blocks, read_at))
+}
+
+// Adds all of another filter's labels, even past this one's capacity. If the two don't match, it
+// fails and changes nothing.
+pub fn Filter.merge(edit self, other: Filter) fails MatchError {
+  if not @bits.matches(other.bits) { fail :mismatched }
+  @bits.merge(other.bits)
 }

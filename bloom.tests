@@ -263,3 +263,69 @@ test "a failure to write or read reaches the caller" {
   expect Filter.new(10, 0.01).save(_ => fail Unplugged {}) fails Unplugged {}
   expect Filter.load(88, (_, edit _buffer) => fail Unplugged {}) fails Unplugged {}
 }
+
+// Returns a filter with the labels from `first` to `last`, added singly. With this plan, the
+// ticket's A, B and C hold the labels from 1 to 500, 510 and 520.
+fn holding(first: Int, last: Int, capacity: Size = 1000) -> Filter {
+  var filter = Filter.new(capacity, 0.01)
+  for number in first..=last { filter.add(label(number)) }
+  filter
+}
+
+test "filters that match merge in either direction, whatever was planned" {
+  one = holding(1, 300)
+  other = holding(201, 500, capacity: 1001)
+  (start, giver) = each((one, other), (other, one))
+  given = giver.to_bytes()
+  var receiver = copy start
+  receiver.merge(giver)
+  expect receiver.to_bytes() == holding(1, 500).to_bytes()
+  expect giver.to_bytes() == given
+}
+
+test "merging an empty filter or a copy changes nothing" {
+  var filter = holding(1, 500)
+  filter.merge(each(Filter.new(1000, 0.01), holding(1, 500)))
+  expect filter.to_bytes() == holding(1, 500).to_bytes()
+}
+
+test "a merge is like adding both filters' labels, even past the capacity" (
+  ours: List<u16>,
+  theirs: List<u16>,
+  capacity: u8,
+  digits: Digits,
+) {
+  var receiver = Filter.new(capacity, F64(0.1).powi(digits))
+  var giver = copy receiver, both = copy receiver
+  for number in ours { receiver.add(label(number)) }
+  for number in theirs { giver.add(label(number)) }
+  for number in ours + theirs { both.add(label(number)) }
+  receiver.merge(giver)
+  expect receiver.to_bytes() == both.to_bytes()
+}
+
+// Returns pairs that differ in their size, or only in their probes, each both ways round.
+fn mismatched_pairs() -> List<(Filter, Filter)> {
+  a = holding(1, 500)
+  larger = Filter.new(2000, 0.01)
+  loose = full_filter(1, 0.01)
+  strict = full_filter(1, 1e-6)
+  expect loose.size_in_bytes() == 64 and loose.probes == 1
+  expect strict.size_in_bytes() == 64 and strict.probes == 3
+  [(a, larger), (larger, a), (loose, strict), (strict, loose)]
+}
+
+test "filters that don't match aren't merged" {
+  (start, giver) = each(mismatched_pairs())
+  var receiver = copy start
+  expect receiver.merge(giver) fails :mismatched
+  expect receiver == start
+}
+
+test "a merge counts the labels that are still in either backlog" {
+  var receiver = holding(1, 5, capacity: 250_000), batched = Filter.new(250_000, 0.01)
+  receiver.merge(holding(6, 10, capacity: 250_000))
+  batched.add_each(List.filled_by(10, i => Fingerprint.of(label(i + 1))))
+  for number in 1..=10 { expect receiver.might_contain(label(number)) }
+  expect receiver.to_bytes() == batched.to_bytes()
+}

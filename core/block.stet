@@ -156,7 +156,7 @@ inline fn set(edit block: Block, at: u32) {
   }
 }
 
-inline fn set_all(edit block: Block, more: Block) {
+pub inline fn set_all(edit block: Block, more: Block) {
   claim every at: u32 {
     is_set(block, at) == (is_set(old block, at) or is_set(more, at))
   }

@@ -244,3 +244,22 @@ pub inline fn Table.add_fetched(edit self, hash: u64) {
 
 // Asks for a hash's block to be brought into the cache.
 pub inline fn Table.fetch(self, hash: u64) { @blocks.prefetch(@index_of(hash)) }
+
+// Whether the tables have the same size and the same number of probes.
+pub fn Table.matches(self, other: Table) -> Bool {
+  @blocks.size == other.blocks.size and @probes() == other.probes()
+}
+
+// Sets more of a block's bits. The backlog can stay, since it only ever sets bits too.
+pub inline fn Table.set_bits(edit self, index: Size, more: Block) {
+  require index < @blocks.size
+
+  block.set_all(edit @blocks[index], more)
+}
+
+// Sets each bit that the other table has, or has waiting.
+pub simd fn Table.merge(edit self, other: Table) {
+  require @matches(other)
+
+  for index in 0..other.block_count() { @set_bits(index, other.block_at(index)) }
+}
