@@ -337,3 +337,7 @@ pub fn Filter.merge(edit self, other: Filter) fails MatchError {
   if not @bits.matches(other.bits) { fail :mismatched }
   @bits.merge(other.bits)
 }
+
+// Returns a number that stands for the filter's contents, and is the same on every machine. It's
+// the checksum of the saved form, so it reads the whole filter.
+pub fn Filter.stamp(self) -> u64 { saved.checksum_of(@bits) }

@@ -116,6 +116,7 @@ test "version 1 of the saved form never changes" {
   for number in 0..4 { filter.add(label(number)) }
   expect filter.to_bytes() == golden
   expect Filter.from_bytes(golden) == filter
+  expect filter.stamp() == 0x1b01_9384_5ce5_622c
 }
 
 test "a saved filter that's cut short anywhere, or has more after it, is refused" {
@@ -280,6 +281,7 @@ test "filters that match merge in either direction, whatever was planned" {
   var receiver = copy start
   receiver.merge(giver)
   expect receiver.to_bytes() == holding(1, 500).to_bytes()
+  expect receiver.stamp() == holding(1, 500).stamp()
   expect giver.to_bytes() == given
 }
 
@@ -328,4 +330,22 @@ test "a merge counts the labels that are still in either backlog" {
   batched.add_each(List.filled_by(10, i => Fingerprint.of(label(i + 1))))
   for number in 1..=10 { expect receiver.might_contain(label(number)) }
   expect receiver.to_bytes() == batched.to_bytes()
+}
+
+test "a stamp is the same after loading, and counts the labels in a backlog" {
+  filter = holding(1, 500, capacity: each(1000, 250_000))
+  expect Filter.from_bytes(filter.to_bytes()).stamp() == filter.stamp()
+}
+
+test "stamps differ just when saved forms do" {
+  var filters = List.filled_by(40, last => holding(1, last))
+  filters.push(holding(1, 39, capacity: 1001))
+  for (capacity, rate) in [(2000, 0.01), (1, 0.01), (1, 1e-6)] {
+    filters.push(Filter.new(capacity, rate))
+  }
+
+  seen = filters.map(filter => (filter.stamp(), filter.to_bytes()))
+  for one in seen {
+    for other in seen { expect (one.0 == other.0) == (one.1 == other.1) }
+  }
 }

@@ -19,6 +19,9 @@ const version: u16 = 1
 const header_size = 16
 const checksum_size = 8
 
+// `checksum_of` works on this many blocks at a time.
+const summed_blocks = 64
+
 // Why a saved filter was refused.
 pub type LoadError = not_a_filter | unknown_version(u16) | truncated | damaged
 
@@ -156,6 +159,22 @@ pub fn decode(input: [u8]) -> Table fails LoadError {
 
 // Returns where a block starts in the saved form.
 inline fn offset_of(index: Size) -> Int { header_size + index * block.bytes }
+
+// Returns the checksum that `encode` would end with. It only needs 4 KB, on the stack.
+pub fn checksum_of(bits: Table) -> u64 {
+  count = bits.block_count()
+  var checksum = crc.crc64(0, header_of(bits)), first: Size = 0
+  var buffer = [u8(0); summed_blocks * block.bytes]
+  while first < count {
+    end = min(first + summed_blocks, count)
+    edit piece = buffer[..(end - first) * block.bytes]
+    write_blocks(bits, first, edit piece)
+    checksum = crc.crc64(checksum, piece)
+    first = end
+  }
+
+  checksum
+}
 
 // A claim can't name a parameter's calls, so `write` is only ever called through here. `_at` says
 // where the piece belongs, for those claims.

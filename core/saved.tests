@@ -76,3 +76,10 @@ test "an input that ends before the size that was given is truncated" {
     expect outcome_in_pieces(whole[..size], whole.size, 2) == :refused(:truncated)
   }
 }
+
+test "the checksum that's worked out alone is the one that's saved" (hashes: List<u64>) {
+  var bits = Table.empty(each(1, summed_blocks, summed_blocks + 1, 3 * summed_blocks - 1), 6)
+  for hash in hashes { bits.add(hash) }
+  whole = encode(bits)
+  expect checksum_of(bits) == whole.load_le64(whole.size - 8)
+}
