@@ -14,6 +14,7 @@ import ./core/hash
 import ./core/saved
 import ./core/sizing { Shape }
 import ./core/table { Table }
+import ./core/update { Update }
 
 // How many bits each label sets, from 1 to 32.
 pub type Probes = block.Probes
@@ -33,11 +34,20 @@ PlanError is Shown {
   }
 }
 
-// Why two filters couldn't be combined. They *match* if they have the same size and the same number
-// of probes, whatever was planned.
-pub type MatchError = | mismatched
+// Why no update could be made.
+pub type MakeError = update.MakeError
 
-MatchError is Shown {
+// Why an update was refused.
+pub type UpdateError = update.UpdateError
+
+// The stamps that an update takes a filter between: its `start` and its `end`.
+pub type Stamps = update.Stamps
+
+// Why a merge was refused. Two filters *match* if they have the same size and the same number of
+// probes, whatever was planned.
+pub type MergeError = | mismatched
+
+MergeError is Shown {
   fn text(self) -> Text { "the filters differ in their size or their number of probes" }
 }
 
@@ -333,7 +343,7 @@ pub fn Filter.load<E>(size: Size, read_at: fn(Size, edit [u8]) -> Int fails E) -
 
 // Adds all of another filter's labels, even past this one's capacity. If the two don't match, it
 // fails and changes nothing.
-pub fn Filter.merge(edit self, other: Filter) fails MatchError {
+pub fn Filter.merge(edit self, other: Filter) fails MergeError {
   if not @bits.matches(other.bits) { fail :mismatched }
   @bits.merge(other.bits)
 }
@@ -341,3 +351,12 @@ pub fn Filter.merge(edit self, other: Filter) fails MatchError {
 // Returns a number that stands for the filter's contents, and is the same on every machine. It's
 // the checksum of the saved form, so it reads the whole filter.
 pub fn Filter.stamp(self) -> u64 { saved.checksum_of(@bits) }
+
+// Returns the bytes to send, to turn the earlier filter into the later one. It fails if the two
+// don't match, or else if the earlier has any bit that the later lacks.
+pub fn make_update(earlier: Filter, later: Filter) -> List<u8> fails MakeError {
+  update.make(earlier.bits, later.bits)
+}
+
+// Returns an update's stamps. It fails unless the bytes are a whole, sound update.
+pub fn update_stamps(input: [u8]) -> Stamps fails UpdateError { Update.read(input).stamps }

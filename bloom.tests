@@ -349,3 +349,58 @@ test "stamps differ just when saved forms do" {
     for other in seen { expect (one.0 == other.0) == (one.1 == other.1) }
   }
 }
+
+// Returns the update between the filters that hold the labels from 1 to each of these.
+fn update_between(earlier: Int, later: Int) -> List<u8> {
+  make_update(holding(1, earlier), holding(1, later))
+}
+
+test "an update carries both filters' stamps" {
+  (earlier, later) = each((500, 510), (520, 520), (0, 1000))
+  expect update_stamps(update_between(earlier, later))
+    == Stamps { start: holding(1, earlier).stamp(), end: holding(1, later).stamp() }
+}
+
+test "no update is made that would lose a label" {
+  expect update_between(520, 500) fails :loses_labels
+  expect make_update(holding(1, 500), holding(2, 520)) fails :loses_labels
+
+  // The lost label is only in the earlier filter's backlog.
+  expect make_update(
+    holding(1, 2, capacity: 250_000),
+    holding(1, 1, capacity: 250_000),
+  ) fails :loses_labels
+}
+
+test "no update is made between filters that don't match" {
+  (earlier, later) = each(mismatched_pairs())
+  expect make_update(earlier, later) fails :mismatched
+}
+
+// Returns each shorter start of the bytes, each copy with one byte changed, and one with a byte
+// more.
+fn spoiled_copies(whole: [u8]) -> List<List<u8>> {
+  var copies = List.filled_by(whole.size, size => copy whole[..size])
+  for at in 0..whole.size {
+    for flipped in [u8(0x01), 0x80, 0xff] {
+      var changed = copy whole
+      changed[at] ^= flipped
+      copies.push(changed)
+    }
+  }
+
+  copies.push(whole + [u8(0)])
+  copies
+}
+
+test "stamps aren't read from an update that's cut short, changed or lengthened" {
+  whole = update_between(500, each(510, 1000))
+  for input in spoiled_copies(whole) { expect update_stamps(input) fails _ }
+  for size in 0..whole.size { expect update_stamps(whole[..size]) fails :truncated }
+  expect update_stamps(whole + [u8(0)]) fails :damaged
+}
+
+test "a saved filter and an update aren't taken for each other" {
+  expect update_stamps(holding(1, 500).to_bytes()) fails :not_an_update
+  expect Filter.from_bytes(update_between(500, 510)) fails :not_a_filter
+}

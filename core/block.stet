@@ -257,3 +257,10 @@ pub fn match_rate(block: Block, probes: Probes) -> F64 {
   for word in block { ones += word.count_ones() }
   (F64(ones) / F64(bits)).powi(probes)
 }
+
+// Returns the bits that the first block has and the second lacks.
+pub inline fn without(block: Block, other: Block) -> Block {
+  var left = empty
+  for i in 0..words { left[i] = block[i] & ~other[i] }
+  left
+}

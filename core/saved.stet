@@ -94,7 +94,7 @@ inline fn write_block(one: Block, index: Size, edit output: [u8]) {
 }
 
 // Fills the output with the blocks from `first` on.
-simd fn write_blocks(bits: Table, first: Size, edit output: [u8]) {
+pub simd fn write_blocks(bits: Table, first: Size, edit output: [u8]) {
   require first + output.size / block.bytes <= bits.block_count()
   claim every index in 0..output.size / block.bytes {
     has_block(output, index, bits.block_at(first + index))

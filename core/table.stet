@@ -263,3 +263,14 @@ pub simd fn Table.merge(edit self, other: Table) {
 
   for index in 0..other.block_count() { @set_bits(index, other.block_at(index)) }
 }
+
+// Whether the table has every bit that the other has.
+pub simd fn Table.covers(self, other: Table) -> Bool {
+  require @matches(other)
+
+  for index in 0..@block_count() {
+    if block.without(other.block_at(index), @block_at(index)) != block.empty { return false }
+  }
+
+  true
+}
