@@ -40,6 +40,9 @@ pub type MakeError = update.MakeError
 // Why an update was refused.
 pub type UpdateError = update.UpdateError
 
+// The answer to an update that wasn't refused: `:applied` or `:already_current`.
+pub type Outcome = update.Outcome
+
 // The stamps that an update takes a filter between: its `start` and its `end`.
 pub type Stamps = update.Stamps
 
@@ -360,3 +363,10 @@ pub fn make_update(earlier: Filter, later: Filter) -> List<u8> fails MakeError {
 
 // Returns an update's stamps. It fails unless the bytes are a whole, sound update.
 pub fn update_stamps(input: [u8]) -> Stamps fails UpdateError { Update.read(input).stamps }
+
+// Applies an update in place, unless the filter is already at its end. It fails if the bytes aren't
+// a whole, sound update, or with `:out_of_step` if the filter is at neither of its stamps. Then
+// nothing has changed, and the filter may lack labels: ask the register until it has caught up.
+pub fn Filter.apply(edit self, input: [u8]) -> Outcome fails UpdateError {
+  Update.read(input).apply_to(edit @bits)
+}

@@ -404,3 +404,116 @@ test "a saved filter and an update aren't taken for each other" {
   expect update_stamps(holding(1, 500).to_bytes()) fails :not_an_update
   expect Filter.from_bytes(update_between(500, 510)) fails :not_a_filter
 }
+
+// Returns a sorter's filter, loaded from the saved form of one with the labels from 1 to `last`.
+fn sorter_at(last: Int, capacity: Size = 1000) -> Filter {
+  Filter.from_bytes(holding(1, last, capacity).to_bytes())
+}
+
+test "a sorter applies an update once, and is then current" {
+  var sorter = sorter_at(500)
+  expect sorter.stamp() == holding(1, 500).stamp()
+  for number in 501..=520 { expect not sorter.might_contain(label(number)) }
+
+  ab = update_between(500, 510)
+  expect sorter.apply(ab) == :applied
+  for number in 1..=520 {
+    expect sorter.might_contain(label(number)) == (number <= 510)
+  }
+
+  expect sorter.to_bytes() == holding(1, 510).to_bytes()
+
+  sorter = Filter.from_bytes(sorter.to_bytes())
+  expect sorter.apply(ab) == :already_current
+  expect sorter == sorter_at(510)
+}
+
+test "a sorter that missed an update is out of step, until it gets them in order" {
+  var sorter = sorter_at(500)
+  expect sorter.apply(update_between(510, 520)) fails :out_of_step
+  expect sorter == sorter_at(500)
+
+  expect sorter.apply(update_between(500, 510)) == :applied
+  expect sorter.apply(update_between(510, 520)) == :applied
+  expect sorter.apply(update_between(500, 510)) fails :out_of_step
+  expect sorter.apply(update_between(500, 520)) == :already_current
+  expect sorter.to_bytes() == holding(1, 520).to_bytes()
+}
+
+test "one update can stand for several" {
+  var sorter = sorter_at(500)
+  expect sorter.apply(update_between(500, 520)) == :applied
+  expect sorter.to_bytes() == holding(1, 520).to_bytes()
+}
+
+test "an update with nothing new tells a sorter whether it's current" {
+  var current = sorter_at(520), behind = sorter_at(510)
+  expect current.apply(update_between(520, 520)) == :already_current
+  expect behind.apply(update_between(520, 520)) fails :out_of_step
+}
+
+// In the larger filter, the sorter's own label is still in the backlog.
+test "a sorter that added a label is out of step, unless it had that label already" {
+  capacity = each(1000, 250_000)
+  ab = make_update(holding(1, 500, capacity), holding(1, 510, capacity))
+  var sorter = sorter_at(500, capacity)
+  sorter.add(label(999))
+  expect sorter.apply(ab) fails :out_of_step
+  expect sorter.might_contain(label(999))
+
+  sorter = sorter_at(500, capacity)
+  sorter.add(label(7))
+  expect sorter.apply(ab) == :applied
+  expect sorter.to_bytes() == holding(1, 510, capacity).to_bytes()
+}
+
+test "another filter's update is out of step" {
+  (filter, other) = each(mismatched_pairs())
+  var sorter = copy filter, later = copy other
+  later.add(label(999))
+  expect sorter.apply(make_update(other, later)) fails :out_of_step
+  expect sorter == filter
+}
+
+test "a spoiled update is refused as its stamps are, and changes nothing" {
+  set_time_limit(120s)
+  before = sorter_at(each(500, 510, 520))
+  var sorter = copy before
+  for input in spoiled_copies(update_between(500, each(510, 1000))) {
+    var reason: UpdateError? = none
+    _ = update_stamps(input) catch e { reason = e }
+    expect reason is not none and reason != :out_of_step
+    _ = sorter.apply(input) catch e {
+      if e == reason { reason = none }
+    }
+
+    expect reason is none and sorter == before
+  }
+
+  expect sorter.apply(before.to_bytes()) fails :not_an_update
+}
+
+test "the earlier filter always becomes the later one" (
+  first: List<u16>,
+  then: List<u16>,
+  capacity: u8,
+  digits: Digits,
+) {
+  var office = Filter.new(4 * Int(capacity), F64(0.1).powi(digits))
+  for number in first { office.add(label(number)) }
+  var sorter = copy office
+  for number in then { office.add(label(number)) }
+
+  sent = make_update(sorter, office)
+  has_news = sorter.to_bytes() != office.to_bytes()
+  expect sorter.apply(sent) == if has_news { :applied } else { :already_current }
+  expect sorter.to_bytes() == office.to_bytes()
+  expect sent.size <= office.to_bytes().size + 100
+}
+
+test "an update counts the labels in both backlogs, and leaves the sorter's own working" {
+  var sorter = holding(1, 20, capacity: 250_000)
+  expect sorter.apply(make_update(sorter, holding(1, 25, capacity: 250_000))) == :applied
+  for number in 26..=50 { sorter.add(label(number)) }
+  expect sorter.to_bytes() == holding(1, 50, capacity: 250_000).to_bytes()
+}

@@ -65,7 +65,7 @@ pub spec fn stores(input: [u8], bits: Table) -> Bool {
     }
 }
 
-inline fn read_block(input: [u8], index: Size) -> Block {
+pub inline fn read_block(input: [u8], index: Size) -> Block {
   require (index + 1) * block.bytes <= input.size
   claim has_block(input, index, result)
 

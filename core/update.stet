@@ -34,7 +34,7 @@ MakeError is Shown {
 }
 
 // Why an update was refused.
-pub type UpdateError = not_an_update | unknown_version(u16) | truncated | damaged
+pub type UpdateError = not_an_update | unknown_version(u16) | truncated | damaged | out_of_step
 
 UpdateError is Shown {
   fn text(self) -> Text {
@@ -43,9 +43,13 @@ UpdateError is Shown {
       :unknown_version(found) => "the update has version {found}, and only {version} is known"
       :truncated => "the update is shorter than it should be"
       :damaged => "the update is damaged"
+      :out_of_step => "the update doesn't start from this filter"
     }
   }
 }
+
+// The answer to an update that wasn't refused.
+pub type Outcome = applied | already_current
 
 // The stamps of the filter that an update applies to, and of the one that it leads to.
 pub data Stamps { start: u64, end: u64 }
@@ -89,4 +93,16 @@ pub fn Update.read(input: [u8]) -> Update fails UpdateError {
 
   stamps = Stamps { start: input.load_le64(16), end: input.load_le64(24) }
   Update { stamps, block_count, body }
+}
+
+pub fn Update.apply_to(self, edit bits: Table) -> Outcome fails UpdateError {
+  stamp = saved.checksum_of(bits)
+  if stamp == @stamps.end { return :already_current }
+
+  // A stamp covers the size too, but an edited update may have the right stamp and the wrong size.
+  if stamp != @stamps.start or bits.block_count() != @block_count { fail :out_of_step }
+
+  // The blocks are merged and not copied, so that not even an edited update can clear a bit.
+  for index in 0..@block_count { bits.set_bits(index, saved.read_block(@body, index)) }
+  :applied
 }
