@@ -450,6 +450,7 @@ test "an update with nothing new tells a sorter whether it's current" {
   var current = sorter_at(520), behind = sorter_at(510)
   expect current.apply(update_between(520, 520)) == :already_current
   expect behind.apply(update_between(520, 520)) fails :out_of_step
+  expect update_between(520, 520).size <= 100
 }
 
 // In the larger filter, the sorter's own label is still in the backlog.
@@ -516,4 +517,12 @@ test "an update counts the labels in both backlogs, and leaves the sorter's own 
   expect sorter.apply(make_update(sorter, holding(1, 25, capacity: 250_000))) == :applied
   for number in 26..=50 { sorter.add(label(number)) }
   expect sorter.to_bytes() == holding(1, 50, capacity: 250_000).to_bytes()
+}
+
+// This plan has the six probes that one for ten million labels has.
+test "at 1%, an update takes at most 100 bytes and 16 for each label" {
+  (had, added) = each((0, 1), (0, 1000), (20_000, 1000), (0, 3000))
+  earlier = holding(1, had, capacity: 25_000)
+  expect earlier.probes == 6
+  expect make_update(earlier, holding(1, had + added, capacity: 25_000)).size <= 100 + 16 * added
 }

@@ -15,6 +15,7 @@ pub const words = bits / 32
 pub const max_probes = 32
 
 pub type Block = [u32; words]
+pub type Position = u32 where it < bits
 pub type Probes = Int where 1 <= it <= max_probes
 
 pub const empty: Block = [0; words]
@@ -145,7 +146,7 @@ proof fn one_more_slot(hash: u64, probes: Probes, slot: Int, next: u32) {
 inline fn Prober.round_count(self) -> Int { (@probes + lanes - 1) / lanes }
 
 // Each word works out whether the bit is its own.
-inline fn set(edit block: Block, at: u32) {
+pub inline fn set(edit block: Block, at: u32) {
   claim every other: u32 {
     is_set(block, other) == ((other == at and at < bits) or is_set(old block, other))
   }
@@ -263,4 +264,17 @@ pub inline fn without(block: Block, other: Block) -> Block {
   var left = empty
   for i in 0..words { left[i] = block[i] & ~other[i] }
   left
+}
+
+// Clears the lowest bit that's set, and returns its position.
+pub fn take_lowest(edit block: Block) -> Position? {
+  for i in 0..words {
+    if block[i] != 0 {
+      bit = block[i].trailing_zeros()
+      block[i] &= ~(u32(1) << bit)
+      return u32(32 * i + bit)
+    }
+  }
+
+  none
 }

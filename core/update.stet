@@ -2,16 +2,18 @@
 //
 //   4 bytes     "BBLU"
 //   2 bytes     the version, 1
-//   2 bytes     the body's form, 0
+//   2 bytes     the body's form: 0 for whole blocks, or 1 for patches
 //   8 bytes     the number of blocks that the filters have
 //   8 bytes     the earlier filter's stamp
 //   8 bytes     the later filter's stamp
 //   8 bytes     the body's size in bytes
-//   the body    the later filter's blocks, as they're saved
+//   the body    the later filter's blocks, as they're saved, or patches (see patch.stet) for its new
+//               bits, whichever is shorter
 //   8 bytes     the CRC-64 (as in xz) of everything before it
 
 import crc
 import ./block
+import ./patch
 import ./saved
 import ./sizing { BlockCount }
 import ./table { Table }
@@ -54,25 +56,43 @@ pub type Outcome = applied | already_current
 // The stamps of the filter that an update applies to, and of the one that it leads to.
 pub data Stamps { start: u64, end: u64 }
 
+type Form = blocks | patches
+
 // An update whose bytes have been checked.
-pub type Update { pub readonly stamps: Stamps, block_count: BlockCount, body: [u8] }
+pub type Update { pub readonly stamps: Stamps, block_count: BlockCount, form: Form, body: [u8] }
 
 pub fn make(earlier: Table, later: Table) -> List<u8> fails MakeError {
   if not earlier.matches(later) { fail :mismatched }
   if not later.covers(earlier) { fail :loses_labels }
 
-  body_size = later.block_count() * block.bytes
-  end = header_size + body_size
-  var output = List.filled(end + checksum_size, u8(0))
+  count = later.block_count()
+  patches = patch.between(earlier, later, limit: count * block.bytes / patch.bytes)
+  body_size = if patches is some(found) { found.size * patch.bytes } else { count * block.bytes }
+  var output = List.filled(header_size + body_size + checksum_size, u8(0))
+  edit body = output[header_size..header_size + body_size]
+  match patches {
+    some(found) => patch.write_all(found, edit body)
+    none => saved.write_blocks(later, 0, edit body)
+  }
+
+  stamps = Stamps { start: saved.checksum_of(earlier), end: saved.checksum_of(later) }
+  frame(edit output, if patches is none { :blocks } else { :patches }, count, stamps)
+  output
+}
+
+// Writes the header and the checksum around a body that's already in place.
+fn frame(edit output: [u8], form: Form, block_count: BlockCount, stamps: Stamps) {
+  require output.size >= header_size + checksum_size
+
+  end = output.size - checksum_size
   output[..magic.size].copy_from(magic)
   output.store_le16(4, version)
-  output.store_le64(8, u64(later.block_count()))
-  output.store_le64(16, saved.checksum_of(earlier))
-  output.store_le64(24, saved.checksum_of(later))
-  output.store_le64(32, u64(body_size))
-  saved.write_blocks(later, 0, edit output[header_size..end])
+  output.store_le16(6, u16(Int(form)))
+  output.store_le64(8, u64(block_count))
+  output.store_le64(16, stamps.start)
+  output.store_le64(24, stamps.end)
+  output.store_le64(32, u64(end - header_size))
   output.store_le64(end, crc.crc64(0, output[..end]))
-  output
 }
 
 // Checks all of an update, so that nothing can go wrong once a filter has begun to change.
@@ -88,11 +108,23 @@ pub fn Update.read(input: [u8]) -> Update fails UpdateError {
   if input.load_le64(end) != crc.crc64(0, input[..end]) { fail :damaged }
 
   // The checksum doesn't stop an edit that was made on purpose.
+  form = Form.all.get(input.load_le16(6)) else fail :damaged
   block_count = BlockCount.of(input.load_le64(8)) else fail :damaged
-  if input.load_le16(6) != 0 or body.size != block_count * block.bytes { fail :damaged }
+  if not fits(body, form, block_count) { fail :damaged }
 
   stamps = Stamps { start: input.load_le64(16), end: input.load_le64(24) }
-  Update { stamps, block_count, body }
+  Update { stamps, block_count, form, body }
+}
+
+// Whether the body is whole, and only sets bits that a filter of this size has.
+fn fits(body: [u8], form: Form, block_count: BlockCount) -> Bool {
+  if form is :blocks { return body.size == block_count * block.bytes }
+
+  for n in 0..body.size / patch.bytes {
+    if patch.read(body, n).index >= block_count { return false }
+  }
+
+  body.size % patch.bytes == 0
 }
 
 pub fn Update.apply_to(self, edit bits: Table) -> Outcome fails UpdateError {
@@ -102,7 +134,14 @@ pub fn Update.apply_to(self, edit bits: Table) -> Outcome fails UpdateError {
   // A stamp covers the size too, but an edited update may have the right stamp and the wrong size.
   if stamp != @stamps.start or bits.block_count() != @block_count { fail :out_of_step }
 
-  // The blocks are merged and not copied, so that not even an edited update can clear a bit.
-  for index in 0..@block_count { bits.set_bits(index, saved.read_block(@body, index)) }
+  match @form {
+    // The blocks are merged and not copied, so that not even an edited update can clear a bit.
+    :blocks => for index in 0..@block_count { bits.set_bits(index, saved.read_block(@body, index)) }
+    :patches => for n in 0..@body.size / patch.bytes {
+      one = patch.read(@body, n)
+      bits.set_bits(Int(one.index), one.to_block())
+    }
+  }
+
   :applied
 }
