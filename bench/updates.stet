@@ -1,0 +1,121 @@
+// Runs stamps, merges and updates on a filter for ten million labels at 1%, and prints how long
+// each took. It exits with 1 if an answer is wrong, an update is too long, or a call is too slow.
+
+import bloom { Filter, Fingerprint }
+
+const time_limit = 100ms
+
+type Broken { rule: Text }
+
+Broken is Shown {
+  fn text(self) -> Text { @rule }
+}
+
+fn check(holds: Bool, rule: Str) {
+  if not holds { fail Broken { rule } }
+}
+
+fn label(number: Int) -> Text { "RR{number.zero_pad(9)}GB" }
+
+fn empty_filter() -> Filter { Filter.new(10_000_000, 0.01) }
+
+fn add_singly(edit filter: Filter, first: Int, last: Int) {
+  for number in first..=last { filter.add(label(number)) }
+}
+
+// Prints and returns the time that a call takes, on a fresh copy of the filter. It's the best of
+// five tries, so that a busy machine passes.
+fn best_time<E>(part: Str, filter: Filter, call: fn(edit Filter) fails E) -> Duration fails E {
+  var best = 1h
+  for _ in 0..5 {
+    var fresh = copy filter
+    start = Clock.monotonic()
+    call(edit fresh)
+    best = min(best, Clock.monotonic() - start)
+  }
+
+  Console.print("{part.pad_end(36)}{(best.float_seconds() * 1000.0).to_fixed(1)} ms")
+  best
+}
+
+fn check_speed(earlier: Filter, office: Filter) {
+  small = bloom.make_update(earlier, office)
+  stamp = office.stamp()
+  times = [
+    best_time(
+      "a stamp",
+      office,
+      (edit filter) => check(filter.stamp() == stamp, "the stamp changed"),
+    ),
+    best_time("a merge", earlier, (edit filter) => filter.merge(office)),
+    best_time("making an update of 1,000 labels", earlier, (edit filter) => {
+      check(bloom.make_update(filter, office) == small, "the update changed")
+    }),
+    best_time("applying it", earlier, (edit filter) => { _ = filter.apply(small) }),
+  ]
+
+  check(times.all(took => took < time_limit), "a call took {time_limit} or more")
+
+  // The longest update has no time limit.
+  empty = empty_filter()
+  var long = List<u8>()
+  _ = best_time("making one of all the labels", empty, (edit filter) => {
+    long = bloom.make_update(filter, office)
+  })
+
+  _ = best_time("applying it", empty, (edit filter) => { _ = filter.apply(long) })
+}
+
+// Checks that an update is short enough, and returns what a sorter has after applying it.
+fn check_update(earlier: Filter, office: Filter, max_size: Size) -> Filter {
+  sent = bloom.make_update(earlier, office)
+  Console.print("An update took {sent.size} bytes, of at most {max_size}.")
+  check(sent.size <= max_size, "the update is too long")
+
+  var sorter = Filter.from_bytes(earlier.to_bytes())
+  check(sorter.apply(sent) == :applied, "the update wasn't applied")
+  check(sorter.to_bytes() == office.to_bytes(), "the sorter doesn't have the office's filter")
+  sorter
+}
+
+// Each of the ten labels is still in a backlog.
+fn check_merge() {
+  var first = empty_filter(), second = empty_filter(), batched = empty_filter()
+  add_singly(edit first, 1, 5)
+  add_singly(edit second, 6, 10)
+  first.merge(second)
+  batched.add_each(List.filled_by(10, i => Fingerprint.of(label(i + 1))))
+  for number in 1..=10 {
+    check(first.might_contain(label(number)), "the merge lost a label")
+  }
+
+  check(first.stamp() == batched.stamp(), "the merged filter has another stamp")
+  check(first.to_bytes() == batched.to_bytes(), "the merged filter has other bytes")
+}
+
+// In an empty filter every bit of a label is new, so these are the longest updates for their
+// labels.
+fn check_sizes_from_empty() {
+  for added in [1, 1000, 100_000, 775_000] {
+    var office = empty_filter()
+    add_singly(edit office, 1, added)
+    _ = check_update(empty_filter(), office, 100 + 16 * added)
+  }
+}
+
+fn main() {
+  check_merge()
+  check_sizes_from_empty()
+
+  var office = empty_filter()
+  add_singly(edit office, 1, 9_000_000)
+  earlier = copy office
+  add_singly(edit office, 9_000_001, 9_001_000)
+  sorter = check_update(earlier, office, 16_100)
+  for number in 1..=9_001_000 {
+    check(sorter.might_contain(label(number)), "a label was missed")
+  }
+
+  _ = check_update(empty_filter(), office, 12_410_300)
+  check_speed(earlier, office)
+}
