@@ -80,6 +80,16 @@ pub spec fn Filter.is_with(self, before: Filter, labels: [Fingerprint]) -> Bool 
 // such filters apart: see `alike_if_same`, and `stay_the_same` in proved.stet.
 pub spec fn Filter.is_same_as(self, other: Filter) -> Bool { @bits.is_same_as(other.bits) }
 
+// Whether the filters have the same size and the same number of probes.
+pub spec fn Filter.matches(self, other: Filter) -> Bool {
+  @size_in_bytes() == other.size_in_bytes() and @probes == other.probes
+}
+
+// Whether the filter matches both of these, and has the bits that either has, and no others.
+pub spec fn Filter.is_union_of(self, first: Filter, second: Filter) -> Bool {
+  @bits.is_union_of(first.bits, second.bits)
+}
+
 // Whether no bit is set.
 pub spec fn Filter.is_empty(self) -> Bool { @bits.is_empty() }
 
@@ -267,6 +277,7 @@ pub proof fn alike_if_same(first: Filter, second: Filter) {
   claim first.probes == second.probes and first.size_in_bytes() == second.size_in_bytes()
   claim identical(first.current_false_alarm_rate(), second.current_false_alarm_rate())
   claim first.to_bytes() == second.to_bytes()
+  claim first.stamp() == second.stamp()
 
   table.same_blocks(first.bits, second.bits)
   saved.is_unique(first.to_bytes(), second.to_bytes(), first.bits, second.bits)
@@ -347,13 +358,28 @@ pub fn Filter.load<E>(size: Size, read_at: fn(Size, edit [u8]) -> Int fails E) -
 // Adds all of another filter's labels, even past this one's capacity. If the two don't match, it
 // fails and changes nothing.
 pub fn Filter.merge(edit self, other: Filter) fails MergeError {
+  claim succeeds == (old self).matches(other)
+  claim if fails { identical(self, old self) } else { @is_union_of(old self, other) }
+  claim every label: Fingerprint {
+    if succeeds and ((old self).reports(label) or other.reports(label)) { @reports(label) }
+  }
+
+  claim never panics
+  claim never allocates
+
   if not @bits.matches(other.bits) { fail :mismatched }
   @bits.merge(other.bits)
 }
 
 // Returns a number that stands for the filter's contents, and is the same on every machine. It's
 // the checksum of the saved form, so it reads the whole filter.
-pub fn Filter.stamp(self) -> u64 { saved.checksum_of(@bits) }
+pub fn Filter.stamp(self) -> u64 {
+  claim result == @to_bytes().load_le64(@to_bytes().size - 8)
+  claim never panics
+  claim never allocates
+
+  saved.checksum_of(@bits)
+}
 
 // Returns the bytes to send, to turn the earlier filter into the later one. It fails if the two
 // don't match, or else if the earlier has any bit that the later lacks.

@@ -219,3 +219,26 @@ pub fn load_file(path: Path) -> Filter {
   file = io.open(path)
   Filter.load(file.size(), (at, edit buffer) => file.read_at(at, edit buffer))
 }
+
+// A merge leaves just what adding the other filter's labels would: the same saved bytes, and the
+// same stamp. The two start alike, with any labels or with none.
+pub fn merge_is_like_adding(start: Filter, ours: [Fingerprint], theirs: [Fingerprint]) -> Bool {
+  claim succeeds and result
+
+  var receiver = copy start, giver = copy start
+  receiver.add_each(ours)
+  giver.add_each(theirs)
+
+  var added = copy receiver
+  added.add_each(theirs)
+  receiver.merge(giver)
+  proof bloom.alike_if_same(receiver, added)
+  receiver.to_bytes() == added.to_bytes() and receiver.stamp() == added.stamp()
+}
+
+// Filters that save as the same bytes have the same stamp.
+pub fn stamps_agree(one: Filter, other: Filter) -> Bool {
+  claim result
+
+  one.to_bytes() != other.to_bytes() or one.stamp() == other.stamp()
+}

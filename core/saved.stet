@@ -162,13 +162,23 @@ inline fn offset_of(index: Size) -> Int { header_size + index * block.bytes }
 
 // Returns the checksum that `encode` would end with. It only needs 4 KB, on the stack.
 pub fn checksum_of(bits: Table) -> u64 {
+  spec whole = encode(bits)
+  claim result == whole.load_le64(whole.size - 8)
+
+  header = header_of(bits)
+  prove header[..] == whole[..header_size]
+
   count = bits.block_count()
-  var checksum = crc.crc64(0, header_of(bits)), first: Size = 0
+  var checksum = crc.crc64(0, header), first: Size = 0
   var buffer = [u8(0); summed_blocks * block.bytes]
   while first < count {
+    invariant first <= count and checksum == crc.crc64_of(0, whole[..offset_of(first)])
+
     end = min(first + summed_blocks, count)
     edit piece = buffer[..(end - first) * block.bytes]
     write_blocks(bits, first, edit piece)
+    proof is_part_of_whole(whole, bits, first, end, piece)
+    proof checksum_continues(whole, offset_of(first), offset_of(end))
     checksum = crc.crc64(checksum, piece)
     first = end
   }

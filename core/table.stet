@@ -253,15 +253,39 @@ pub fn Table.matches(self, other: Table) -> Bool {
 // Sets more of a block's bits. The backlog can stay, since it only ever sets bits too.
 pub inline fn Table.set_bits(edit self, index: Size, more: Block) {
   require index < @blocks.size
+  claim @has_shape_of(old self) and every other in 0..@blocks.size {
+    every at: u32 {
+      @is_set(other, at)
+        == ((old self).is_set(other, at) or (other == index and block.is_set(more, at)))
+    }
+  }
 
   block.set_all(edit @blocks[index], more)
+}
+
+// Whether the table has the bits that either of these has, and no others.
+pub spec fn Table.is_union_of(self, first: Table, second: Table) -> Bool {
+  @has_shape_of(first) and @has_shape_of(second) and every index in 0..@blocks.size {
+    every at: u32 {
+      @is_set(index, at) == (first.is_set(index, at) or second.is_set(index, at))
+    }
+  }
 }
 
 // Sets each bit that the other table has, or has waiting.
 pub simd fn Table.merge(edit self, other: Table) {
   require @matches(other)
+  claim @is_union_of(old self, other)
 
-  for index in 0..other.block_count() { @set_bits(index, other.block_at(index)) }
+  for index in 0..other.block_count() {
+    invariant @has_shape_of(other) and every i in 0..@blocks.size {
+      every at: u32 {
+        @is_set(i, at) == ((old self).is_set(i, at) or (i < index and other.is_set(i, at)))
+      }
+    }
+
+    @set_bits(index, other.block_at(index))
+  }
 }
 
 // Whether the table has every bit that the other has.
