@@ -90,6 +90,17 @@ pub spec fn Filter.is_union_of(self, first: Filter, second: Filter) -> Bool {
   @bits.is_union_of(first.bits, second.bits)
 }
 
+// Whether the filter has every bit that the other has.
+pub spec fn Filter.has_all_of(self, other: Filter) -> Bool {
+  @bits.has_all_of(other.bits, other.bits.block_count())
+}
+
+// Whether the filter has the size and the bits that `before` has, and the update's bits, and no
+// others.
+pub spec fn Filter.is_updated(self, before: Filter, input: [u8]) -> Bool {
+  update.turns(input, before.bits, @bits)
+}
+
 // Whether no bit is set.
 pub spec fn Filter.is_empty(self) -> Bool { @bits.is_empty() }
 
@@ -384,15 +395,60 @@ pub fn Filter.stamp(self) -> u64 {
 // Returns the bytes to send, to turn the earlier filter into the later one. It fails if the two
 // don't match, or else if the earlier has any bit that the later lacks.
 pub fn make_update(earlier: Filter, later: Filter) -> List<u8> fails MakeError {
+  claim (fails :mismatched) == not earlier.matches(later)
+  claim succeeds == (earlier.matches(later) and later.has_all_of(earlier))
+  claim if succeeds {
+    update.is_sound(result)
+      and update.block_count_in(result) * 64 == later.size_in_bytes()
+      and update.start_in(result) == earlier.stamp()
+      and update.end_in(result) == later.stamp()
+      and later.is_updated(earlier, result)
+  }
+
+  claim if succeeds { result.size <= later.to_bytes().size + 24 }
+  claim never panics
+
   update.make(earlier.bits, later.bits)
 }
 
 // Returns an update's stamps. It fails unless the bytes are a whole, sound update.
-pub fn update_stamps(input: [u8]) -> Stamps fails UpdateError { Update.read(input).stamps }
+pub fn update_stamps(input: [u8]) -> Stamps fails UpdateError {
+  claim succeeds == update.is_sound(input) and not fails :out_of_step
+  claim if succeeds {
+    result.start == update.start_in(input) and result.end == update.end_in(input)
+  }
+
+  claim never panics
+
+  Update.read(input).stamps
+}
 
 // Applies an update in place, unless the filter is already at its end. It fails if the bytes aren't
 // a whole, sound update, or with `:out_of_step` if the filter is at neither of its stamps. Then
 // nothing has changed, and the filter may lack labels: ask the register until it has caught up.
 pub fn Filter.apply(edit self, input: [u8]) -> Outcome fails UpdateError {
+  spec had = (old self).stamp()
+  claim if not update.is_sound(input) {
+    fails and not fails :out_of_step
+  } else if had == update.end_in(input) {
+    succeeds and result == :already_current
+  } else if had == update.start_in(input)
+      and @size_in_bytes() == update.block_count_in(input) * 64 {
+    succeeds and result == :applied and @is_updated(old self, input)
+  } else {
+    fails :out_of_step
+  }
+
+  claim if fails or result == :already_current { identical(self, old self) }
+
+  // These hold for any bytes at all, even ones that were edited on purpose.
+  claim @matches(old self) and @has_all_of(old self)
+  claim every label: Fingerprint {
+    if (old self).reports(label) { @reports(label) }
+  }
+
+  claim never panics
+  claim never allocates
+
   Update.read(input).apply_to(edit @bits)
 }

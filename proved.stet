@@ -4,6 +4,7 @@
 import io
 import ./bloom { Filter, Fingerprint }
 import ./core/saved
+import ./core/update
 
 // A label that was added is found by both kinds of query, whatever is added after it.
 pub fn is_never_missed(
@@ -241,4 +242,76 @@ pub fn stamps_agree(one: Filter, other: Filter) -> Bool {
   claim result
 
   one.to_bytes() != other.to_bytes() or one.stamp() == other.stamp()
+}
+
+// A sorter that holds the earlier filter accepts the update, and then has exactly the later one.
+// The exception is two different filters whose stamps agree, which no sorter could tell apart.
+pub fn stays_in_step(take sorter: Filter, earlier: Filter, later: Filter, label: [u8]) -> Bool {
+  claim succeeds and result
+
+  sent = bloom.make_update(earlier, later) catch _ { return true }
+  whole = earlier.to_bytes()
+  if sorter.to_bytes() != whole { return true }
+  proof bloom.same_if_saved_alike(sorter, earlier, whole)
+
+  var updated = sorter
+  outcome = updated.apply(sent)
+  if earlier.stamp() == later.stamp() {
+    return outcome == :already_current and updated.to_bytes() == whole
+  }
+
+  proof bloom.alike_if_same(updated, later)
+  outcome == :applied
+    and updated.to_bytes() == later.to_bytes()
+    and updated.might_contain(label) == later.might_contain(label)
+    and updated.apply(sent) == :already_current
+}
+
+// Whatever is added to a filter, an update can be made from a copy that was kept.
+pub fn can_update_after(start: Filter, later: [Addition]) -> Bool {
+  claim succeeds and result
+
+  var office = copy start
+  for addition in later {
+    invariant office.matches(start) and office.has_all_of(start)
+
+    make(addition, edit office)
+  }
+
+  stamps = bloom.update_stamps(bloom.make_update(start, office))
+  stamps.start == start.stamp() and stamps.end == office.stamp()
+}
+
+// Whether both calls refuse these bytes, and not as out of step.
+fn is_refused_as_unsound(edit sorter: Filter, input: [u8]) -> Bool {
+  claim result == not update.is_sound(input)
+
+  var refusals = 0
+  _ = bloom.update_stamps(input) catch e { refusals += Int(e != :out_of_step) }
+  _ = sorter.apply(input) catch e { refusals += Int(e != :out_of_step) }
+  refusals == 2
+}
+
+// Any sorter refuses an update that has lost any of its end, has anything after it, or has any one
+// byte changed.
+pub fn spoiled_update_is_refused(
+  edit sorter: Filter,
+  earlier: Filter,
+  later: Filter,
+  at: Size,
+  byte: u8,
+  extra: [u8],
+) -> Bool {
+  claim result
+
+  sent = bloom.make_update(earlier, later) catch _ { return true }
+  if not extra.is_empty() and not is_refused_as_unsound(edit sorter, sent + extra) { return false }
+  if at >= sent.size { return true }
+  if not is_refused_as_unsound(edit sorter, sent[..at]) { return false }
+  if sent[at] == byte { return true }
+
+  var changed = copy sent
+  proof update.shows_change(sent, at, byte)
+  changed[at] = byte
+  is_refused_as_unsound(edit sorter, changed)
 }

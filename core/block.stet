@@ -261,6 +261,10 @@ pub fn match_rate(block: Block, probes: Probes) -> F64 {
 
 // Returns the bits that the first block has and the second lacks.
 pub inline fn without(block: Block, other: Block) -> Block {
+  claim every at: u32 {
+    is_set(result, at) == (is_set(block, at) and not is_set(other, at))
+  }
+
   var left = empty
   for i in 0..words { left[i] = block[i] & ~other[i] }
   left
@@ -268,6 +272,11 @@ pub inline fn without(block: Block, other: Block) -> Block {
 
 // Clears the lowest bit that's set, and returns its position.
 pub fn take_lowest(edit block: Block) -> Position? {
+  claim if result is some(taken) { is_set(old block, taken) } else { old block == empty }
+  claim every at: u32 {
+    is_set(block, at) == (is_set(old block, at) and result != at)
+  }
+
   for i in 0..words {
     if block[i] != 0 {
       bit = block[i].trailing_zeros()

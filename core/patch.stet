@@ -16,21 +16,76 @@ const position_bits = 9
 
 pub data Patch { index: u64, positions: [Position; slots] }
 
+pub spec fn Patch.has(self, at: u32) -> Bool {
+  any slot in 0..slots { @positions[slot] == at }
+}
+
+// Whether any of the patches sets this bit.
+pub spec fn any_sets(patches: [Patch], index: Int, at: u32) -> Bool {
+  any n in 0..patches.size { patches[n].index == index and patches[n].has(at) }
+}
+
+// Whether only the later table has this bit.
+pub spec fn is_new(earlier: Table, later: Table, index: Int, at: u32) -> Bool {
+  later.is_set(index, at) and not earlier.is_set(index, at)
+}
+
 // Returns a block that has just the patch's bits.
 pub fn Patch.to_block(self) -> Block {
+  claim every at: u32 { block.is_set(result, at) == @has(at) }
+
   var found = block.empty
-  for at in @positions { block.set(edit found, at) }
+  for slot in 0..slots {
+    invariant every at: u32 {
+      block.is_set(found, at) == any done in 0..slot { @positions[done] == at }
+    }
+
+    block.set(edit found, @positions[slot])
+  }
+
   found
 }
 
 // Returns patches for the bits that only the later table has, or none if that takes over `limit`.
 pub fn between(earlier: Table, later: Table, limit: Size) -> List<Patch>? {
   require earlier.matches(later)
+  claim if result is some(found) {
+    found.size <= limit and every one in found { one.index < later.block_count() }
+  }
+
+  claim if result is some(found) {
+    every index in 0..later.block_count() {
+      every at: u32 {
+        any_sets(found, index, at) == is_new(earlier, later, index, at)
+      }
+    }
+  }
 
   var patches = List<Patch>()
   for index in 0..later.block_count() {
+    invariant patches.size <= limit and every one in patches { one.index < index }
+    invariant every done in 0..index {
+      every at: u32 {
+        any_sets(patches, done, at) == is_new(earlier, later, done, at)
+      }
+    }
+
     var left = block.without(later.block_at(index), earlier.block_at(index))
     while take_patch(edit left, index) is some(next) {
+      invariant patches.size <= limit and every one in patches { one.index <= index }
+      invariant every done in 0..index {
+        every at: u32 {
+          any_sets(patches, done, at) == is_new(earlier, later, done, at)
+        }
+      }
+
+      invariant every at: u32 {
+        (any_sets(patches, index, at) or block.is_set(left, at))
+          == is_new(earlier, later, index, at)
+      }
+
+      decreases limit - patches.size
+
       if patches.size == limit { return none }
       patches.push(next)
     }
@@ -41,9 +96,27 @@ pub fn between(earlier: Table, later: Table, limit: Size) -> List<Patch>? {
 
 // Moves up to seven bits out of the block, and into a patch. Returns none if there are none left.
 fn take_patch(edit left: Block, index: Size) -> Patch? {
+  claim if result is some(taken) {
+    taken.index == index and every at: u32 {
+      block.is_set(old left, at) == (block.is_set(left, at) or taken.has(at))
+    }
+  } else {
+    every at: u32 {
+      not block.is_set(old left, at) and not block.is_set(left, at)
+    }
+  }
+
   first = try block.take_lowest(edit left)
   var positions = [first; slots]
-  for slot in 1..slots { positions[slot] = block.take_lowest(edit left) else first }
+  for slot in 1..slots {
+    invariant every at: u32 {
+      block.is_set(old left, at)
+        == (block.is_set(left, at) or any done in 0..slot { positions[done] == at })
+    }
+
+    positions[slot] = block.take_lowest(edit left) else first
+  }
+
   Patch { index: u64(index), positions }
 }
 
@@ -56,6 +129,7 @@ pub fn read(input: [u8], n: Size) -> Patch {
 
 pub fn write_all(patches: [Patch], edit output: [u8]) {
   require output.size == patches.size * bytes
+  claim every n, one in patches { read(output, n) == one }
 
   for n, one in patches {
     output.store_le64(bytes * n, one.index)
@@ -64,6 +138,8 @@ pub fn write_all(patches: [Patch], edit output: [u8]) {
 }
 
 fn pack(positions: [Position; slots]) -> u64 {
+  claim unpack(result) == positions
+
   var packed = u64(0)
   for slot in 0..slots { packed |= u64(positions[slot]) << (position_bits * slot) }
   packed

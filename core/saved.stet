@@ -49,7 +49,7 @@ pub spec fn is_intact(input: [u8]) -> Bool {
 }
 
 // Whether the bytes have this block at this index.
-spec fn has_block(body: [u8], index: Int, one: Block) -> Bool {
+pub spec fn has_block(body: [u8], index: Int, one: Block) -> Bool {
   0 <= index
     and 64 * index + 64 <= body.size
     and every i in 0..16 { body.load_le32(64 * index + 4 * i) == one[i] }

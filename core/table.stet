@@ -288,12 +288,29 @@ pub simd fn Table.merge(edit self, other: Table) {
   }
 }
 
+// Whether the table has every bit that the other has, in the blocks before `end`.
+pub spec fn Table.has_all_of(self, other: Table, end: Int) -> Bool {
+  every index in 0..end {
+    every at: u32 {
+      if other.is_set(index, at) { @is_set(index, at) }
+    }
+  }
+}
+
 // Whether the table has every bit that the other has.
 pub simd fn Table.covers(self, other: Table) -> Bool {
   require @matches(other)
+  claim result == @has_all_of(other, @block_count())
 
   for index in 0..@block_count() {
-    if block.without(other.block_at(index), @block_at(index)) != block.empty { return false }
+    invariant @has_all_of(other, index)
+
+    lacking = block.without(other.block_at(index), @block_at(index))
+    prove if every at: u32 { not block.is_set(lacking, at) } { lacking == block.empty } by {
+      block.equal_if_same_bits(lacking, block.empty)
+    }
+
+    if lacking != block.empty { return false }
   }
 
   true

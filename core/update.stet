@@ -11,6 +11,8 @@
 //               bits, whichever is shorter
 //   8 bytes     the CRC-64 (as in xz) of everything before it
 
+part update_proofs
+
 import crc
 import ./block
 import ./patch
@@ -60,8 +62,20 @@ type Form = blocks | patches
 
 // An update whose bytes have been checked.
 pub type Update { pub readonly stamps: Stamps, block_count: BlockCount, form: Form, body: [u8] }
+  claim is_for(@body, @form, @block_count)
 
 pub fn make(earlier: Table, later: Table) -> List<u8> fails MakeError {
+  claim (fails :mismatched) == not earlier.has_shape_of(later)
+  claim succeeds == (earlier.has_shape_of(later) and later.has_all_of(earlier, later.block_count()))
+  claim if succeeds {
+    is_sound(result)
+      and result.size <= 48 + 64 * later.block_count()
+      and block_count_in(result) == later.block_count()
+      and start_in(result) == saved.checksum_of(earlier)
+      and end_in(result) == saved.checksum_of(later)
+      and turns(result, earlier, later)
+  }
+
   if not earlier.matches(later) { fail :mismatched }
   if not later.covers(earlier) { fail :loses_labels }
 
@@ -71,18 +85,30 @@ pub fn make(earlier: Table, later: Table) -> List<u8> fails MakeError {
   var output = List.filled(header_size + body_size + checksum_size, u8(0))
   edit body = output[header_size..header_size + body_size]
   match patches {
-    some(found) => patch.write_all(found, edit body)
-    none => saved.write_blocks(later, 0, edit body)
+    some(found) => {
+      patch.write_all(found, edit body)
+      proof patches_turn(body, found, earlier, later)
+    }
+    none => {
+      saved.write_blocks(later, 0, edit body)
+      proof blocks_turn(body, earlier, later)
+    }
   }
 
+  form: Form = if patches is none { :blocks } else { :patches }
+  prove body_turns(body_in(output), form, earlier, later)
   stamps = Stamps { start: saved.checksum_of(earlier), end: saved.checksum_of(later) }
-  frame(edit output, if patches is none { :blocks } else { :patches }, count, stamps)
+  frame(edit output, form, count, stamps)
   output
 }
 
 // Writes the header and the checksum around a body that's already in place.
 fn frame(edit output: [u8], form: Form, block_count: BlockCount, stamps: Stamps) {
   require output.size >= header_size + checksum_size
+  proved require is_for(body_in(output), form, block_count)
+  claim is_sound(output) and body_in(output) == body_in(old output)
+  claim form_in(output) == form and block_count_in(output) == block_count
+  claim start_in(output) == stamps.start and end_in(output) == stamps.end
 
   end = output.size - checksum_size
   output[..magic.size].copy_from(magic)
@@ -97,6 +123,10 @@ fn frame(edit output: [u8], form: Form, block_count: BlockCount, stamps: Stamps)
 
 // Checks all of an update, so that nothing can go wrong once a filter has begun to change.
 pub fn Update.read(input: [u8]) -> Update fails UpdateError {
+  claim succeeds == is_sound(input)
+  claim never fails :out_of_step
+  claim if succeeds { result.is_read_from(input) }
+
   if not input.starts_with(magic) and not magic.bytes.starts_with(input) { fail :not_an_update }
   if input.size < header_size + checksum_size { fail :truncated }
   if input.load_le16(4) != version { fail :unknown_version(input.load_le16(4)) }
@@ -116,8 +146,9 @@ pub fn Update.read(input: [u8]) -> Update fails UpdateError {
   Update { stamps, block_count, form, body }
 }
 
-// Whether the body is whole, and only sets bits that a filter of this size has.
 fn fits(body: [u8], form: Form, block_count: BlockCount) -> Bool {
+  claim result == is_for(body, form, block_count)
+
   if form is :blocks { return body.size == block_count * block.bytes }
 
   for n in 0..body.size / patch.bytes {
@@ -128,6 +159,15 @@ fn fits(body: [u8], form: Form, block_count: BlockCount) -> Bool {
 }
 
 pub fn Update.apply_to(self, edit bits: Table) -> Outcome fails UpdateError {
+  spec had = saved.checksum_of(old bits)
+  claim if had == @stamps.end {
+    succeeds and result == :already_current and identical(bits, old bits)
+  } else if had == @stamps.start and (old bits).block_count() == @block_count {
+    succeeds and result == :applied and body_turns(@body, @form, old bits, bits)
+  } else {
+    fails :out_of_step and identical(bits, old bits)
+  }
+
   stamp = saved.checksum_of(bits)
   if stamp == @stamps.end { return :already_current }
 
@@ -136,8 +176,23 @@ pub fn Update.apply_to(self, edit bits: Table) -> Outcome fails UpdateError {
 
   match @form {
     // The blocks are merged and not copied, so that not even an edited update can clear a bit.
-    :blocks => for index in 0..@block_count { bits.set_bits(index, saved.read_block(@body, index)) }
+    :blocks => for index in 0..@block_count {
+      invariant bits.has_shape_of(old bits) and every i in 0..@block_count {
+        every at: u32 {
+          bits.is_set(i, at)
+            == ((old bits).is_set(i, at) or (i < index and blocks_set(@body, i, at)))
+        }
+      }
+
+      bits.set_bits(index, saved.read_block(@body, index))
+    }
     :patches => for n in 0..@body.size / patch.bytes {
+      invariant bits.has_shape_of(old bits) and every i in 0..@block_count {
+        every at: u32 {
+          bits.is_set(i, at) == ((old bits).is_set(i, at) or patches_set(@body, n, i, at))
+        }
+      }
+
       one = patch.read(@body, n)
       bits.set_bits(Int(one.index), one.to_block())
     }
