@@ -34,10 +34,84 @@ demo/main.stet is a longer example. Build it with `stet build demo/main.stet -o 
 | `add_each(fingerprints)`, `might_contain_each(fingerprints, edit answers)` | Do the same for a batch. `answers` has to be as long as the batch. |
 | `to_bytes()`, `Filter.from_bytes(bytes)` | Save and load. Loading fails with `:not_a_filter`, `:unknown_version`, `:truncated` or `:damaged`. core/saved.stet describes the format. |
 | `save(write)`, `Filter.load(size, read_at)` | Save and load the same bytes in pieces, as to and from a file, with no second copy in memory. bench/day.stet shows how. |
+| `merge(other)` | Adds all of another filter's labels. It fails with `:mismatched` unless the two *match*: they have the same size and the same number of probes, whatever was planned. |
+| `stamp()` | A 64-bit number for the filter's contents, which is the same on every machine. It's the saved form's checksum, and reads the whole filter. |
+| `make_update(earlier, later)` | Returns the bytes that turn one filter into the other. It fails with `:mismatched`, or else with `:loses_labels` if the earlier has a bit that the later lacks. core/update.stet describes the format. |
+| `update_stamps(update)` | Returns an update's `start` and `end`, which are those two filters' stamps. It fails with `:not_an_update`, `:unknown_version`, `:truncated` or `:damaged`. |
+| `apply(update)` | Changes the filter in place. It first checks the bytes, as `update_stamps` does. Then it returns `:already_current` if the filter's stamp is the end, or `:applied` if it's the start, and otherwise fails with `:out_of_step`. |
 | `size_in_bytes()`, `probes` | The size that was chosen, and how many bits each label sets. |
 | `current_false_alarm_rate()` | The rate that the bits now set will give, which shows when a filter is overfull. |
 
-The hash and the checksum have no secret. They won't stop someone who crafts labels to cause false alarms, or who edits a saved filter on purpose.
+The hash and the checksum have no secret. They won't stop someone who crafts labels to cause false alarms, or to make two filters' stamps agree, or who edits a saved filter or an update on purpose.
+
+## Keeping a sorter in step
+An office keeps a copy of the filter that it last sent, and sends an update from that to the one it has now. Other offices' filters can be merged into its own first.
+
+```stet
+import parcels/bloom { Filter }
+
+// It keeps the updates that it has sent, by their start stamps.
+type Office { filter: Filter, last_sent: Filter, updates: Map<u64, List<u8>> = Map() }
+
+fn Office.publish(edit self) -> List<u8> {
+  update = bloom.make_update(@last_sent, @filter)
+  @updates[bloom.update_stamps(update).start] = update
+  @last_sent = @filter
+  update
+}
+
+type Sorter { filter: Filter, is_behind: Bool = false }
+
+fn Sorter.receive(edit self, update: [u8]) {
+  _ = @filter.apply(update) catch e {
+    Log.line("an update was refused: {e}")
+    @is_behind = true
+  }
+}
+
+// A filter that's behind may rule out a parcel that has been redirected.
+fn Sorter.must_ask_register(self, label: Str) -> Bool { @is_behind or @filter.might_contain(label) }
+
+// The sorter tells the office its stamp, and gets the update that starts there, or else the whole
+// filter. If anything here fails, the sorter is still behind.
+fn Sorter.catch_up(edit self, office: Office) {
+  while @filter.stamp() != office.last_sent.stamp() {
+    match office.updates.get(@filter.stamp()) {
+      some(update) => { _ = @filter.apply(update) }
+      none => @filter = Filter.from_bytes(office.last_sent.to_bytes())
+    }
+  }
+
+  @is_behind = false
+}
+
+fn main() {
+  morning = Filter.new(capacity: 1_000_000, false_alarm_rate: 0.01)
+  var office = Office { filter: morning, last_sent: morning }
+  var sorter = Sorter { filter: Filter.from_bytes(morning.to_bytes()) }
+
+  office.filter.add("RR000000001GB")
+  sorter.receive(office.publish())
+
+  office.filter.add("RR000000002GB")
+  _ = office.publish()  // This one never arrives, so the next is out of step.
+  office.filter.add("RR000000003GB")
+  sorter.receive(office.publish())
+  Console.print("{sorter.must_ask_register("RR999999999GB")}")  // true, as for every parcel
+
+  sorter.catch_up(office)
+  Console.print("{sorter.must_ask_register("RR999999999GB")}")  // false
+  Console.print("{sorter.must_ask_register("RR000000002GB")}")  // true
+}
+```
+
+**After any refusal, a sorter has to ask the register about every parcel until it has caught up.** Its filter is unchanged, and may lack redirections. It has caught up when its stamp is the office's latest. An answer of `:applied` or `:already_current` doesn't show that, since the update may have been an old one.
+
+- If the bytes were truncated or damaged, it asks for them again.
+- If it's out of step, it asks for the update that starts at its own stamp, and so on to the latest. If the office has none, or the update's version is unknown, it loads the whole filter.
+- A sorter that added labels of its own is out of step with every update. It has to pass them to the office first, as labels or as a filter to merge, or loading the office's filter would lose them.
+- A rebuild without expired redirections can't be sent as an update. The office drops the updates that it kept, and every sorter loads the whole filter.
+- A sorter only learns that it missed an update when another arrives. So in a quiet spell the office can send one with nothing new, which takes 48 bytes.
 
 ## Size and speed
 Some blocks get more labels than others, so the textbook size would give too many false alarms. core/sizing.stet works out the rate from the chance of each load, and adds a margin for an unlucky set of labels.
@@ -63,6 +137,12 @@ At 0.01% the filter takes 28 MB. The day peaks at 29 MB with `save` and `load`, 
 - A single add doesn't wait for memory. A filter of 256 KB or more keeps its last 16 labels in a *backlog* while their blocks are fetched, and queries and saves count those too. Asking about one of them takes about twice as long.
 - A filter of over 8 MB reserves at least 33 MB of address space, which gets it huge pages on Linux. It may use up to 2 MB more memory than `bytes_needed` says.
 
+An update takes 48 bytes, and 16 for every seven new bits in a block, rounded up. That's at most 16 for each label if the filter has up to seven probes, as it does at 1%. If the filter's blocks would be shorter, it holds those instead, so it's never more than 24 bytes longer than the saved filter. bench/updates.stet times a filter for ten million labels at 1%:
+
+| A stamp | A merge | Making an update of 1,000 labels | Applying it | Making one of 9 million | Applying it |
+|-|-|-|-|-|-|
+| 1 ms | 2 ms | 8 ms | 2 ms | 50 ms | 4 ms |
+
 Stet has no way to ask for aligned memory. In the lists that were measured, blocks started on a cache line whenever there were more than a few kilobytes of them. In a smaller filter a block may lie across two.
 
 ## What's proved
@@ -81,6 +161,16 @@ Saving and loading:
 - `from_bytes` and `Filter.load` accept exactly the inputs that have a possible header, the size that it gives and a matching CRC-64. So they refuse a saved filter that has lost any of its end, has anything after it, or has any one byte changed. `Filter.load` also fails if a read comes up short.
 - Unless memory runs out, none of the four calls has a panic of its own, whatever the input is, and whatever `write` and `read_at` return.
 
+Merging and updating, with or without a backlog:
+- A merge succeeds just if the filters match. The receiver then has the bits that either had and no others, and reports every label that either did. If the two started alike, it's saved as if the other's labels had been added to it.
+- A stamp is the CRC-64 that ends the saved form, so filters with one saved form have one stamp.
+- `make_update` fails as mismatched just if the filters don't match, and otherwise fails just if the earlier has a bit that the later lacks. So it always succeeds from a copy that was kept before some adds. The update carries both stamps, and is at most 24 bytes longer than the saved filter.
+- A sorter that holds the earlier filter accepts the update. If the two stamps differ, it's then saved as the later filter's bytes. If they agree, it's already current and stays as it was.
+- `apply` decides in the order that the table above gives. An update that has the filter's stamp as its start, but was edited to give another size, is out of step.
+- `apply` and `update_stamps` refuse an update that has lost any of its end, has anything after it, or has any one byte changed, and never as out of step.
+- A refused merge or update changes nothing. No bytes at all, even edited ones, make `apply` clear a bit or lose a label.
+- Unless memory runs out, none of the five calls panics. `merge`, `stamp` and `apply` allocate nothing, so they make no second copy.
+
 proved.stet has the rules that span several calls. The proofs stop here:
 - **Your `write` and `read_at`.** The bytes are followed as far as `write`, and not to the disk. What `Filter.load` accepts is proved for bytes in memory, and for a file that can be read and doesn't change meanwhile. Another `read_at` has to give the bytes at the offset that it's asked for.
 - **Which bits are a label's own.** The claims ask the code's `Table.index_of` and `block.position`, so they'd hold for a poor choice too.
@@ -90,8 +180,10 @@ proved.stet has the rules that span several calls. The proofs stop here:
 ## What's only tested
 - **The false alarm rate.** A hash that spread labels badly, or a filter that was too small, would meet the proofs. The sizing is compared with a separate calculation, and the rate is measured at full size. It's a matter of chance, so about one small filter in a hundred may end up over its target. Among thousands of filters of up to 10,000 labels, the worst was 1.7 times over at 0.01%, 6 times at one in a million, and 26 times at one in a billion. `current_false_alarm_rate()`, which is also only tested, shows when one is.
 - **Which plans are refused.** A `Filter.new` that refused every plan would meet the proofs.
-- **Which reason a load gives for a refusal,** such as `:truncated` or `:damaged`. `Filter.load` is compared with `from_bytes` on cut and damaged input, which also checks that it asks for offsets in order.
+- **Which reason is given for refusing a saved filter, or an update's bytes,** such as `:truncated` or `:damaged`. `Filter.load` is compared with `from_bytes` on cut and damaged input, which also checks that it asks for offsets in order.
 - **That a load takes memory for the bytes that come,** and not for a size that was only promised.
 - **That damage to several bytes changes the checksum.** The tests wipe and swap blocks. Random damage gets past a CRC-64 about once in 10^19 times.
-- **That the hash, a label's bits and the format stay the same,** so that a later build can load today's files. They're compared with bytes that a separate program wrote.
+- **That different filters have different stamps.** That's the same chance. An update between two that shared a stamp would be answered with `:already_current`.
+- **That an update takes at most 16 bytes for each label** at 1%. test/updates.sh checks it at full size, along with the times for stamps, merges and updates.
+- **That the hash, a label's bits and both formats stay the same,** so that a later build can read today's files and updates. They're compared with bytes that a separate program wrote.
 - **The speed,** by test/full_size.sh, which runs bench/main.stet. test/day.sh runs the day, and checks how many labels it reports, both in memory and through a real file. The figures for memory were measured by hand.
