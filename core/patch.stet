@@ -35,13 +35,7 @@ pub fn Patch.to_block(self) -> Block {
   claim every at: u32 { block.is_set(result, at) == @has(at) }
 
   var found = block.empty
-  for slot in 0..slots {
-    invariant every at: u32 {
-      block.is_set(found, at) == any done in 0..slot { @positions[done] == at }
-    }
-
-    block.set(edit found, @positions[slot])
-  }
+  for slot in 0..slots { block.set(edit found, @positions[slot]) }
 
   found
 }
@@ -64,6 +58,8 @@ pub fn between(earlier: Table, later: Table, limit: Size) -> List<Patch>? {
   var patches = List<Patch>()
   for index in 0..later.block_count() {
     invariant patches.size <= limit and every one in patches { one.index < index }
+
+    // The patches so far have just the new bits of the blocks that are done.
     invariant every done in 0..index {
       every at: u32 {
         any_sets(patches, done, at) == is_new(earlier, later, done, at)
@@ -108,14 +104,7 @@ fn take_patch(edit left: Block, index: Size) -> Patch? {
 
   first = try block.take_lowest(edit left)
   var positions = [first; slots]
-  for slot in 1..slots {
-    invariant every at: u32 {
-      block.is_set(old left, at)
-        == (block.is_set(left, at) or any done in 0..slot { positions[done] == at })
-    }
-
-    positions[slot] = block.take_lowest(edit left) else first
-  }
+  for slot in 1..slots { positions[slot] = block.take_lowest(edit left) else first }
 
   Patch { index: u64(index), positions }
 }

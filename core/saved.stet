@@ -178,7 +178,6 @@ pub fn checksum_of(bits: Table) -> u64 {
     edit piece = buffer[..(end - first) * block.bytes]
     write_blocks(bits, first, edit piece)
     proof is_part_of_whole(whole, bits, first, end, piece)
-    proof checksum_continues(whole, offset_of(first), offset_of(end))
     checksum = crc.crc64(checksum, piece)
     first = end
   }

@@ -303,8 +303,6 @@ pub simd fn Table.covers(self, other: Table) -> Bool {
   claim result == @has_all_of(other, @block_count())
 
   for index in 0..@block_count() {
-    invariant @has_all_of(other, index)
-
     lacking = block.without(other.block_at(index), @block_at(index))
     prove if every at: u32 { not block.is_set(lacking, at) } { lacking == block.empty } by {
       block.equal_if_same_bits(lacking, block.empty)

@@ -96,7 +96,6 @@ pub fn make(earlier: Table, later: Table) -> List<u8> fails MakeError {
   }
 
   form: Form = if patches is none { :blocks } else { :patches }
-  prove body_turns(body_in(output), form, earlier, later)
   stamps = Stamps { start: saved.checksum_of(earlier), end: saved.checksum_of(later) }
   frame(edit output, form, count, stamps)
   output

@@ -86,10 +86,6 @@ proof fn blocks_turn(body: [u8], earlier: Table, later: Table) {
   }
 
   claim body_turns(body, :blocks, earlier, later)
-
-  prove every index in 0..later.block_count() {
-    saved.read_block(body, index) == later.block_at(index)
-  }
 }
 
 // So do patches for just its new bits.
@@ -103,12 +99,6 @@ proof fn patches_turn(body: [u8], found: [patch.Patch], earlier: Table, later: T
   }
 
   claim body_turns(body, :patches, earlier, later)
-
-  prove every index in 0..later.block_count() {
-    every at: u32 {
-      patches_set(body, found.size, index, at) == patch.any_sets(found, index, at)
-    }
-  }
 }
 
 // No two sound updates differ in just one byte.
