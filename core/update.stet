@@ -104,8 +104,8 @@ pub fn make(earlier: Table, later: Table) -> List<u8> fails MakeError {
 // Writes the header and the checksum around a body that's already in place.
 fn frame(edit output: [u8], form: Form, block_count: BlockCount, stamps: Stamps) {
   require output.size >= header_size + checksum_size
-  proved require is_for(body_in(output), form, block_count)
-  claim is_sound(output) and body_in(output) == body_in(old output)
+  claim body_in(output) == body_in(old output)
+  claim if is_for(body_in(output), form, block_count) { is_sound(output) }
   claim form_in(output) == form and block_count_in(output) == block_count
   claim start_in(output) == stamps.start and end_in(output) == stamps.end
 
