@@ -36,7 +36,6 @@ pub fn Patch.to_block(self) -> Block {
 
   var found = block.empty
   for slot in 0..slots { block.set(edit found, @positions[slot]) }
-
   found
 }
 
@@ -105,7 +104,6 @@ fn take_patch(edit left: Block, index: Size) -> Patch? {
   first = try block.take_lowest(edit left)
   var positions = [first; slots]
   for slot in 1..slots { positions[slot] = block.take_lowest(edit left) else first }
-
   Patch { index: u64(index), positions }
 }
 

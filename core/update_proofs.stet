@@ -99,6 +99,13 @@ proof fn patches_turn(body: [u8], found: [patch.Patch], earlier: Table, later: T
   }
 
   claim body_turns(body, :patches, earlier, later)
+
+  // The bytes set what the patches do. The proof takes several times as long without this.
+  prove every index in 0..later.block_count() {
+    every at: u32 {
+      patches_set(body, found.size, index, at) == patch.any_sets(found, index, at)
+    }
+  }
 }
 
 // No two sound updates differ in just one byte.
