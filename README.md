@@ -137,7 +137,7 @@ At 0.01% the filter takes 28 MB. The day peaks at 29 MB with `save` and `load`, 
 - A single add doesn't wait for memory. A filter of 256 KB or more keeps its last 16 labels in a *backlog* while their blocks are fetched, and queries and saves count those too. Asking about one of them takes about twice as long.
 - A filter of over 8 MB reserves at least 33 MB of address space, which gets it huge pages on Linux. It may use up to 2 MB more memory than `bytes_needed` says.
 
-An update takes 48 bytes, and 16 for every seven new bits in a block, rounded up. That's at most 16 for each label if the filter has up to seven probes, as it does at 1%. If the filter's blocks would be shorter, it holds those instead, so it's never more than 24 bytes longer than the saved filter. bench/updates.stet times a filter for ten million labels at 1%:
+An update takes 48 bytes, and 16 for every seven new bits in a block, rounded up. That's at most 16 for each label if the filter has up to seven probes, as it does at 1%. If the filter's blocks would be shorter, it holds those instead, so it's never more than 24 bytes longer than the saved filter. Making one takes about twice its size in memory. bench/updates.stet times a filter for ten million labels at 1%:
 
 | A stamp | A merge | Making an update of 1,000 labels | Applying it | Making one of 9 million | Applying it |
 |-|-|-|-|-|-|
@@ -183,7 +183,7 @@ proved.stet has the rules that span several calls. The proofs stop here:
 - **Which reason is given for refusing a saved filter, or an update's bytes,** such as `:truncated` or `:damaged`. `Filter.load` is compared with `from_bytes` on cut and damaged input, which also checks that it asks for offsets in order.
 - **That a load takes memory for the bytes that come,** and not for a size that was only promised.
 - **That damage to several bytes changes the checksum.** The tests wipe and swap blocks. Random damage gets past a CRC-64 about once in 10^19 times.
-- **That different filters have different stamps.** That's the same chance. An update between two that shared a stamp would be answered with `:already_current`.
+- **That different filters have different stamps.** Two may share one by that same chance, and then the update between them is answered with `:already_current`.
 - **That an update takes at most 16 bytes for each label** at 1%. test/updates.sh checks it at full size, along with the times for stamps, merges and updates.
 - **That the hash, a label's bits and both formats stay the same,** so that a later build can read today's files and updates. They're compared with bytes that a separate program wrote.
 - **The speed,** by test/full_size.sh, which runs bench/main.stet. test/day.sh runs the day, and checks how many labels it reports, both in memory and through a real file. The figures for memory were measured by hand.
