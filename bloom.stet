@@ -54,6 +54,13 @@ MergeError is Shown {
   fn text(self) -> Text { "the filters differ in their size or their number of probes" }
 }
 
+// Why no half-size copy could be made.
+pub type HalveError = | too_small
+
+HalveError is Shown {
+  fn text(self) -> Text { "a filter of one block is too small to halve" }
+}
+
 pub type Filter { bits: Table, pub readonly probes: Probes } where probes == bits.probes()
 
 fn Filter.of(take bits: Table) -> Filter {
@@ -451,4 +458,12 @@ pub fn Filter.apply(edit self, input: [u8]) -> Outcome fails UpdateError {
   claim never allocates
 
   Update.read(input).apply_to(edit @bits)
+}
+
+// Returns a filter with half as many blocks, rounded up, that reports every label that this one
+// does. It gives more false alarms, most of all if this one has an odd number of blocks, so check
+// its `current_false_alarm_rate`. It fails if there's only one block.
+pub fn Filter.half_size_copy(self) -> Filter fails HalveError {
+  if @bits.block_count() == 1 { fail :too_small }
+  Filter.of(@bits.halved())
 }

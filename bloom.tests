@@ -526,3 +526,101 @@ test "at 1%, an update takes at most 100 bytes and 16 for each label" {
   expect earlier.probes == 6
   expect make_update(earlier, holding(1, had + added, capacity: 25_000)).size <= 100 + 16 * added
 }
+
+// Returns how many of the labels from `first` to `last` a filter reports.
+fn reported(filter: Filter, first: Int, last: Int) -> Int {
+  var count = 0
+  for number in first..=last { count += Int(filter.might_contain(label(number))) }
+  count
+}
+
+test "a half-size copy has every label and more false alarms, and the original is unchanged" {
+  a = holding(1, 500)
+  expect a.stamp() == 9001818108449682887
+
+  half = a.half_size_copy()
+  expect half.size_in_bytes() == 704 and half.probes == 5
+  expect half.stamp() == 8003336541084087437
+  expect reported(half, 1, 500) == 500
+  expect reported(half, 1001, 11_000) == 72 and reported(a, 1001, 11_000) == 6
+  expect (100.0 * half.current_false_alarm_rate()).to_fixed(2) == "0.60"
+  expect a.stamp() == 9001818108449682887
+}
+
+test "a half-size copy is like a filter that was planned at that size" {
+  var a = holding(1, 500), planned = holding(1, 500, capacity: 480)
+  var half = a.half_size_copy()
+  whole = planned.to_bytes()
+  expect planned.size_in_bytes() == 704 and planned.probes == 5
+  expect whole.size == 728 and half.to_bytes() == whole
+
+  planned.merge(half)
+  half.merge(planned)
+  expect planned.to_bytes() == whole and half.to_bytes() == whole
+  expect a.merge(half) fails :mismatched
+}
+
+test "a half-size copy is saved, loaded and given more labels" {
+  a = holding(1, 500)
+  var loaded = Filter.from_bytes(a.half_size_copy().to_bytes())
+  for number in 501..=510 { loaded.add(label(number)) }
+  expect loaded.to_bytes() == holding(1, 510).half_size_copy().to_bytes()
+  expect loaded.stamp() == 5450986256602156159
+  expect reported(a, 501, 510) == 0
+}
+
+// These plans give 22 blocks and 11.
+test "a scanner takes the updates between half-size copies, and not those between the originals" {
+  capacity = each(1000, 480)
+  a = holding(1, 500, capacity)
+  b = holding(1, 510, capacity)
+  var scanner = a.half_size_copy()
+  expect scanner.apply(make_update(a, b)) fails :out_of_step
+  expect scanner.apply(make_update(a.half_size_copy(), b.half_size_copy())) == :applied
+  expect scanner.to_bytes() == b.half_size_copy().to_bytes()
+}
+
+// From 1,600 bytes on, most of these have an odd number of blocks.
+test "a copy can be halved again, down to one block, and misses no label" {
+  var filter = holding(1, 1000, capacity: 10_000)
+  expect filter.size_in_bytes() == 12_800 and filter.probes == 6
+  for size in [6400, 3200, 1600, 832, 448, 256, 128, 64] {
+    filter = filter.half_size_copy()
+    expect filter.size_in_bytes() == size and filter.probes == 6
+    expect reported(filter, 1, 1000) == 1000
+  }
+}
+
+test "a filter of one block is too small to halve" {
+  empty = Filter.new(50, 0.01)
+  expect empty.size_in_bytes() == 128 and empty.probes == 3
+
+  half = empty.half_size_copy()
+  expect half.size_in_bytes() == 64 and half.probes == 3
+  expect half.current_false_alarm_rate() == 0.0
+  expect half.half_size_copy() fails :too_small
+}
+
+type Blocks = Int where 2 <= it <= 60
+
+test "a half-size copy of any filter misses no label" (
+  labels: List<List<u8>>,
+  count: Blocks,
+  probes: Probes,
+) {
+  var filter = Filter.of(Table.empty(count, probes))
+  for added in labels { filter.add(added) }
+  half = filter.half_size_copy()
+  expect labels.all(added => half.might_contain(added))
+}
+
+test "a half-size copy counts the labels in a backlog" {
+  var filter = Filter.of(Table.empty(each(5000, 5001), 6))
+  for number in 1..=20 { filter.add(label(number)) }
+  loaded = Filter.from_bytes(filter.to_bytes())
+  expect filter != loaded
+
+  half = filter.half_size_copy()
+  expect reported(half, 1, 20) == 20
+  expect half.to_bytes() == loaded.half_size_copy().to_bytes()
+}

@@ -313,3 +313,20 @@ pub simd fn Table.covers(self, other: Table) -> Bool {
 
   true
 }
+
+// Returns a table with half as many blocks, rounded up, that holds every hash that this one does.
+//
+// `scale` gives each block an equal share of the hashes. With an even count, a pair's shares make
+// up just one of the new ones. With an odd count, the new shares are a little narrower than a pair,
+// so the second block of each pair lies across two of them, and both need its bits.
+pub simd fn Table.halved(self) -> Table {
+  count = @block_count()
+  var half = Table.empty((count + 1) / 2, @probes())
+  for index in 0..count {
+    found = @block_at(index)
+    half.set_bits(index / 2, found)
+    if count % 2 == 1 and index % 2 == 1 { half.set_bits(index / 2 + 1, found) }
+  }
+
+  half
+}
