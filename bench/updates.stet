@@ -1,5 +1,6 @@
-// Runs stamps, merges and updates on a filter for ten million labels at 1%, and prints how long
-// each took. It exits with 1 if an answer is wrong, an update is too long, or a call is too slow.
+// Runs stamps, merges and updates on a filter for ten million labels at 1%, halves one at 0.01%,
+// and prints how long each took. It exits with 1 if an answer is wrong, an update is too long, or a
+// call is too slow.
 
 import bloom { Filter, Fingerprint }
 
@@ -103,6 +104,41 @@ fn check_sizes_from_empty() {
   }
 }
 
+fn reported(filter: Filter, first: Int, last: Int) -> Int {
+  var count = 0
+  for number in first..=last { count += Int(filter.might_contain(label(number))) }
+  count
+}
+
+// Returns the half-size copy of a filter that holds the labels from 1 to `last`, and checks that it
+// was quick and misses none.
+fn check_half(filter: Filter, last: Int) -> Filter {
+  var half = filter.half_size_copy()
+  took = best_time("halving {filter.size_in_bytes() / 64} blocks", filter, (edit fresh) => {
+    half = fresh.half_size_copy()
+  })
+
+  check(took < time_limit, "halving took {time_limit} or more")
+  check(reported(half, 1, last) == last, "the copy missed a label")
+  half
+}
+
+// The office's last labels are still in its backlog.
+fn check_halving() {
+  var office = Filter.new(10_000_000, 0.0001)
+  check(office.size_in_bytes() == 27_577_472 and office.probes == 12, "the plan changed")
+  add_singly(edit office, 1, 4_000_000)
+
+  half = check_half(office, 4_000_000)
+  check(half.size_in_bytes() == 13_788_736, "the copy has another size")
+  check(half.stamp() == 17122050813612047386, "the copy has another stamp")
+  check(reported(half, 4_000_001, 5_000_000) == 16, "the copy has other false alarms")
+
+  // The copy has an odd number of blocks.
+  quarter = check_half(half, 4_000_000)
+  check(quarter.size_in_bytes() == 6_894_400, "the copy's copy has another size")
+}
+
 fn main() {
   check_merge()
   check_sizes_from_empty()
@@ -118,4 +154,5 @@ fn main() {
 
   _ = check_update(empty_filter(), office, 12_410_300)
   check_speed(earlier, office)
+  check_halving()
 }
