@@ -108,6 +108,11 @@ pub spec fn Filter.is_updated(self, before: Filter, input: [u8]) -> Bool {
   update.turns(input, before.bits, @bits)
 }
 
+// Whether the filter has the other's probes and half of its blocks, rounded up. Its block n has the
+// bits of the other's blocks 2n and 2n + 1, and of 2n - 1 if those are odd in number, and no
+// others.
+pub spec fn Filter.is_half_of(self, whole: Filter) -> Bool { @bits.is_half_of(whole.bits) }
+
 // Whether no bit is set.
 pub spec fn Filter.is_empty(self) -> Bool { @bits.is_empty() }
 
@@ -464,6 +469,14 @@ pub fn Filter.apply(edit self, input: [u8]) -> Outcome fails UpdateError {
 // does. It gives more false alarms, most of all if this one has an odd number of blocks, so check
 // its `current_false_alarm_rate`. It fails if there's only one block.
 pub fn Filter.half_size_copy(self) -> Filter fails HalveError {
+  claim fails == (@size_in_bytes() == 64)
+  claim if succeeds { result.is_half_of(self) }
+  claim every label: Fingerprint {
+    if succeeds and @reports(label) { result.reports(label) }
+  }
+
+  claim never panics
+
   if @bits.block_count() == 1 { fail :too_small }
   Filter.of(@bits.halved())
 }

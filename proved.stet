@@ -315,3 +315,41 @@ pub fn spoiled_update_is_refused(
   changed[at] = byte
   is_refused_as_unsound(edit sorter, changed)
 }
+
+// A label that was added is found in a half-size copy, however many times that's halved again.
+pub fn survives_halving(take start: Filter, label: [u8], times: Size) -> Bool {
+  claim result
+
+  var filter = start
+  filter.add(label)
+  for _ in 0..times {
+    invariant filter.reports(Fingerprint.of(label))
+
+    filter = filter.half_size_copy() catch _ { break }
+  }
+
+  filter.might_contain(label)
+}
+
+// Filters that save as the same bytes give copies that save as the same bytes.
+pub fn halves_agree(one: Filter, other: Filter) -> Bool {
+  claim succeeds and result
+
+  whole = one.to_bytes()
+  if other.to_bytes() != whole { return true }
+  proof bloom.same_if_saved_alike(one, other, whole)
+
+  first = one.half_size_copy() catch _ { return true }
+  second = other.half_size_copy()
+  proof bloom.alike_if_same(first, second)
+  first.to_bytes() == second.to_bytes()
+}
+
+// If an update can be made from one filter to another, one can be made between their copies.
+pub fn can_update_halves(earlier: Filter, later: Filter) {
+  claim succeeds
+
+  _ = bloom.make_update(earlier, later) catch _ { return }
+  first = earlier.half_size_copy() catch _ { return }
+  _ = bloom.make_update(first, later.half_size_copy())
+}
