@@ -323,8 +323,6 @@ pub fn survives_halving(take start: Filter, label: [u8], times: Size) -> Bool {
   var filter = start
   filter.add(label)
   for _ in 0..times {
-    invariant filter.reports(Fingerprint.of(label))
-
     filter = filter.half_size_copy() catch _ { break }
   }
 

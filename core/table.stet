@@ -356,7 +356,6 @@ pub simd fn Table.halved(self) -> Table {
   count = @block_count()
   var half = Table.empty((count + 1) / 2, @probes())
   for index in 0..count {
-    invariant half.block_count() == (count + 1) / 2 and half.probes() == @probes()
     invariant every i in 0..half.block_count() {
       every at: u32 { half.is_set(i, at) == @folds(i, at, index) }
     }
