@@ -39,6 +39,7 @@ demo/main.stet is a longer example. Build it with `stet build demo/main.stet -o 
 | `make_update(earlier, later)` | Returns the bytes that turn one filter into the other. It fails with `:mismatched`, or else with `:loses_labels` if the earlier has a bit that the later lacks. core/update.stet describes the format. |
 | `update_stamps(update)` | Returns an update's `start` and `end`, which are those two filters' stamps. It fails with `:not_an_update`, `:unknown_version`, `:truncated` or `:damaged`. |
 | `apply(update)` | Changes the filter in place. It first checks the bytes, as `update_stamps` does. Then it returns `:already_current` if the filter's stamp is the end, or `:applied` if it's the start, and otherwise fails with `:out_of_step`. |
+| `half_size_copy()` | Returns a filter that reports all of this one's labels, with the same probes and half as many blocks, rounded up. It fails with `:too_small` if there's only one block. |
 | `size_in_bytes()`, `probes` | The size that was chosen, and how many bits each label sets. |
 | `current_false_alarm_rate()` | The rate that the bits now set will give, which shows when a filter is overfull. |
 
@@ -113,6 +114,40 @@ fn main() {
 - A rebuild without expired redirections can't be sent as an update. The office drops the updates that it kept, and every sorter loads the whole filter.
 - A sorter only learns that it missed an update when another arrives. So in a quiet spell the office can send one with nothing new, which takes 48 bytes.
 
+## A half-size copy for a scanner
+A half-size copy is an ordinary filter, with the same saved form. It takes more labels, merges, has a stamp, and can be halved again. It gives more false alarms than the original, and has no planned capacity or target of its own, so its `current_false_alarm_rate()` tells the office whether it's good enough to send.
+
+**To keep the scanners current, the office makes updates between its half-size copies.** An update between the full-size filters is out of step for a scanner. After a refusal, a scanner does as a sorter does.
+
+```stet
+import parcels/bloom { Filter }
+
+fn main() {
+  var office = Filter.new(capacity: 10_000_000, false_alarm_rate: 0.0001)
+  office.add("RR000000001GB")
+
+  last_sent = office.half_size_copy()
+  if last_sent.current_false_alarm_rate() > 0.01 { Console.print("It's too full to send.") }
+  var scanner = Filter.from_bytes(last_sent.to_bytes())
+
+  office.add("RR000000002GB")
+  update = bloom.make_update(last_sent, office.half_size_copy())
+  _ = scanner.apply(update)
+  Console.print("{scanner.might_contain("RR000000002GB")}")  // true
+}
+```
+
+A real scanner with 16 MB to spare has to use `Filter.load`. This filter's copy takes 13.8 MB, and a whole program that loads it peaks just under 16 MB, or at 29 MB with `from_bytes`. An update has to fit beside the filter too, so load the whole copy in place of a long one.
+
+**A filter with an odd number of blocks gives a fuller copy.** A block is 64 bytes. With an even number, each block of the copy has the bits of two neighbours. With an odd number that would miss labels, so it has those of the block before them too. These filters are planned for about ten million labels at 0.01%, and hold four million:
+
+| Blocks | The copy's false alarm rate | Halved again |
+|-|-|-|
+| 430,898, as above | 0.002% | 2.8% |
+| 430,899 | 0.04% | 1.0% |
+
+The spare bits go along in a merge. They also mean that adding a label to such a copy may set fewer bits than adding it to the original and halving that. So the office adds labels to the original, and halves it again for each update, as above.
+
 ## Size and speed
 Some blocks get more labels than others, so the textbook size would give too many false alarms. core/sizing.stet works out the rate from the chance of each load, and adds a margin for an unlucky set of labels.
 
@@ -143,6 +178,8 @@ An update takes 48 bytes, and 16 for every seven new bits in a block, rounded up
 |-|-|-|-|-|-|
 | 1 ms | 2 ms | 8 ms | 2 ms | 50 ms | 4 ms |
 
+Halving the 28 MB filter takes 5 ms.
+
 Stet has no way to ask for aligned memory. In the lists that were measured, blocks started on a cache line whenever there were more than a few kilobytes of them. In a smaller filter a block may lie across two.
 
 ## What's proved
@@ -171,6 +208,13 @@ Merging and updating, with or without a backlog:
 - A refused merge or update changes nothing. No bytes at all, even edited ones, make `apply` clear a bit or lose a label.
 - Unless memory runs out, none of the five calls panics. `merge`, `stamp` and `apply` allocate nothing, so they make no second copy.
 
+Halving, with or without a backlog:
+- `half_size_copy` fails just if the filter has one block. Unless memory runs out, it never panics. It can't change the original, which the compiler only lets it read.
+- The copy reports every label that the original does, whether the number of blocks is even or odd, and however often it's halved again.
+- It has the same probes and half as many blocks, rounded up. Each has the bits of the blocks that are folded into it, and no others.
+- Filters that save as the same bytes give copies that save as the same bytes.
+- If an update can be made from one filter to another, and they can be halved, one can be made between their copies.
+
 proved.stet has the rules that span several calls. The proofs stop here:
 - **Your `write` and `read_at`.** The bytes are followed as far as `write`, and not to the disk. What `Filter.load` accepts is proved for bytes in memory, and for a file that can be read and doesn't change meanwhile. Another `read_at` has to give the bytes at the offset that it's asked for.
 - **Which bits are a label's own.** The claims ask the code's `Table.index_of` and `block.position`, so they'd hold for a poor choice too.
@@ -184,6 +228,7 @@ proved.stet has the rules that span several calls. The proofs stop here:
 - **That a load takes memory for the bytes that come,** and not for a size that was only promised.
 - **That damage to several bytes changes the checksum.** The tests wipe and swap blocks. Random damage gets past a CRC-64 about once in 10^19 times.
 - **That different filters have different stamps.** Two may share one by that same chance, and then the update between them is answered with `:already_current`.
-- **That an update takes at most 16 bytes for each label** at 1%. test/updates.sh checks it at full size, along with the times for stamps, merges and updates.
+- **That an update takes at most 16 bytes for each label** at 1%. test/updates.sh checks it at full size, along with the times for stamps, merges, updates and halving.
+- **That the copy of a filter with an even number of blocks is saved as if its labels had been added at that size.**
 - **That the hash, a label's bits and both formats stay the same,** so that a later build can read today's files and updates. They're compared with bytes that a separate program wrote.
 - **The speed,** by test/full_size.sh, which runs bench/main.stet. test/day.sh runs the day, and checks how many labels it reports, both in memory and through a real file. The figures for memory were measured by hand.
