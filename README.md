@@ -183,52 +183,54 @@ Halving the 28 MB filter takes 5 ms.
 Stet has no way to ask for aligned memory. In the lists that were measured, blocks started on a cache line whenever there were more than a few kilobytes of them. In a smaller filter a block may lie across two.
 
 ## What's proved
-Adding and checking, with or without a backlog:
+These rules count a label from the moment that it's added. They all suppose that memory doesn't run out.
+
+Adding and checking:
 - A label that was added is reported as possibly present, singly or in a batch, whatever is added after it, and even past the capacity.
 - A new filter has no bit set, and reports no label. An add sets its labels' own bits and no others, and each label's bits are in one block.
 - A batch of adds leaves the same bits as single adds would, and a batch of queries gives the same answers as single ones.
 - Adding and checking allocate nothing. They never panic, provided that `answers` is as long as the batch, which is checked on every call.
-- No rate, and no capacity from 0 to 2^56, makes `Filter.new` or `bytes_needed` panic, unless memory runs out. A new filter has the size that `bytes_needed` gives.
+- No rate, and no capacity from 0 to 2^56, makes `Filter.new` or `bytes_needed` panic. A new filter has the size that `bytes_needed` gives.
 - The fast code gives every label the hash that core/plain_hash.stet defines.
 
 Saving and loading:
 - `save` writes the bytes that `to_bytes` returns, in order and with none left out. It fails just if a write does, and then writes no more.
 - Those bytes always load, with `from_bytes` or `Filter.load`, and give the same answer for every label.
-- Two filters with one saved form, such as one that was saved and one that was loaded, have the same bits. They give the same answers and are saved as the same bytes, and still do after the same adds.
-- `from_bytes` and `Filter.load` accept exactly the inputs that have a possible header, the size that it gives and a matching CRC-64. So they refuse a saved filter that has lost any of its end, has anything after it, or has any one byte changed. `Filter.load` also fails if a read comes up short.
-- Unless memory runs out, none of the four calls has a panic of its own, whatever the input is, and whatever `write` and `read_at` return.
+- Two filters that save as the same bytes, such as a filter and its loaded copy, give the same answers. After the same adds, their answers and their bytes still agree.
+- `from_bytes` and `Filter.load` accept exactly the inputs that have a valid header, the size that it states and a matching CRC-64. So they refuse a saved filter that has lost any of its end, has anything after it, or has any one byte changed. `Filter.load` also fails if a read comes up short.
+- Saving and loading have no panic of their own, whatever the input is, and whatever `write` and `read_at` return.
 
-Merging and updating, with or without a backlog:
-- A merge succeeds just if the filters match. The receiver then has the bits that either had and no others, and reports every label that either did. If the two started alike, it's saved as if the other's labels had been added to it.
-- A stamp is the CRC-64 that ends the saved form, so filters with one saved form have one stamp.
+Merging and updating:
+- A merge succeeds just if the filters match. The receiver then has the bits that either had and no others, and reports every label that either did. If both were built by adding labels to the same starting filter, such as an empty one, the receiver saves as if it had been given all of those labels.
+- A stamp is the CRC-64 that ends the saved form, so filters that save as the same bytes have the same stamp.
 - `make_update` fails as mismatched just if the filters don't match, and otherwise fails just if the earlier has a bit that the later lacks. So it always succeeds from a copy that was kept before some adds. The update carries both stamps, and is at most 24 bytes longer than the saved filter.
-- A sorter that holds the earlier filter accepts the update. If the two stamps differ, it's then saved as the later filter's bytes. If they agree, it's already current and stays as it was.
-- `apply` decides in the order that the table above gives. An update that has the filter's stamp as its start, but was edited to give another size, is out of step.
+- A sorter that holds the earlier filter accepts the update. If the two stamps differ, it's then saved as the later filter's bytes. If they agree, it answers `:already_current` and stays as it was, even if the later filter has labels that it lacks.
+- `apply` first refuses bytes that aren't a whole, valid update. Then it answers `:already_current` if the filter has the update's end stamp, or else `:applied` if it has the start stamp and the size that the update states. Any other filter is out of step.
 - `apply` and `update_stamps` refuse an update that has lost any of its end, has anything after it, or has any one byte changed, and never as out of step.
-- A refused merge or update changes nothing. No bytes at all, even edited ones, make `apply` clear a bit or lose a label.
-- Unless memory runs out, none of the five calls panics. `merge`, `stamp` and `apply` allocate nothing, so they make no second copy.
+- A refused merge or update changes nothing. Whatever bytes it's given, `apply` never clears a bit, or loses a label that the filter had. But an update that was edited on purpose can leave out new labels, and still be answered with `:applied`.
+- `merge`, `stamp`, `make_update`, `update_stamps` and `apply` never panic. `merge`, `stamp` and `apply` allocate nothing, so they make no second copy.
 
-Halving, with or without a backlog:
-- `half_size_copy` fails just if the filter has one block. Unless memory runs out, it never panics. It can't change the original, which the compiler only lets it read.
+Halving:
+- `half_size_copy` fails just if the filter has one block, and never panics. It can't change the original, which the compiler only lets it read.
 - The copy reports every label that the original does, whether the number of blocks is even or odd, and however often it's halved again.
-- It has the same probes and half as many blocks, rounded up. Each has the bits of the blocks that are folded into it, and no others.
+- It has the same probes and half as many blocks, rounded up. Each has just the bits of a pair of the original's blocks, and of the block before that pair if the original has an odd number.
 - Filters that save as the same bytes give copies that save as the same bytes.
 - If an update can be made from one filter to another, and they can be halved, one can be made between their copies.
 
 proved.stet has the rules that span several calls. The proofs stop here:
 - **Your `write` and `read_at`.** The bytes are followed as far as `write`, and not to the disk. What `Filter.load` accepts is proved for bytes in memory, and for a file that can be read and doesn't change meanwhile. Another `read_at` has to give the bytes at the offset that it's asked for.
-- **Which bits are a label's own.** The claims ask the code's `Table.index_of` and `block.position`, so they'd hold for a poor choice too.
+- **Which bits are a label's own.** The claims take the code's word for that, in `Table.index_of` and `block.position`, so they'd hold even if the bits were chosen badly.
 - **Memory and time.** The proofs suppose that neither runs out. A plan or an input that's larger than memory stops the program, so check `bytes_needed` or the input's size if it comes from outside.
 - **Stet itself.** The proofs rely on the claims of its library, such as its CRC. That nothing is allocated is checked in this package's own native build, and not again in your program.
 
 ## What's only tested
-- **The false alarm rate.** A hash that spread labels badly, or a filter that was too small, would meet the proofs. The sizing is compared with a separate calculation, and the rate is measured at full size. It's a matter of chance, so about one small filter in a hundred may end up over its target. Among thousands of filters of up to 10,000 labels, the worst was 1.7 times over at 0.01%, 6 times at one in a million, and 26 times at one in a billion. `current_false_alarm_rate()`, which is also only tested, shows when one is.
+- **The false alarm rate.** A hash that spread labels badly, or a filter that was too small, would meet the proofs. The sizing is compared with a separate calculation, and the rate is measured at full size. It's a matter of chance, so about one small filter in a hundred may end up over its target. Among thousands of filters of up to 10,000 labels, the worst gave 3.8 times its target at 0.01%, 21 times at one in a million, and 26 times at one in a billion. `current_false_alarm_rate()`, which is also only tested, shows when one is.
 - **Which plans are refused.** A `Filter.new` that refused every plan would meet the proofs.
 - **Which reason is given for refusing a saved filter, or an update's bytes,** such as `:truncated` or `:damaged`. `Filter.load` is compared with `from_bytes` on cut and damaged input, which also checks that it asks for offsets in order.
 - **That a load takes memory for the bytes that come,** and not for a size that was only promised.
 - **That damage to several bytes changes the checksum.** The tests wipe and swap blocks. Random damage gets past a CRC-64 about once in 10^19 times.
-- **That different filters have different stamps.** Two may share one by that same chance, and then the update between them is answered with `:already_current`.
-- **That an update takes at most 16 bytes for each label** at 1%. test/updates.sh checks it at full size, along with the times for stamps, merges, updates and halving.
+- **That different filters have different stamps.** Two may share one by that same chance, or because someone chose the labels to make them.
+- **That an update takes at most 16 bytes for each label** at 1%. test/updates.sh checks it at full size, along with the times for stamps, merges, updates and halving. It doesn't check updates between half-size copies, which can be longer (see REVIEWS.md).
 - **That the copy of a filter with an even number of blocks is saved as if its labels had been added at that size.**
 - **That the hash, a label's bits and both formats stay the same,** so that a later build can read today's files and updates. They're compared with bytes that a separate program wrote.
 - **The speed,** by test/full_size.sh, which runs bench/main.stet. test/day.sh runs the day, and checks how many labels it reports, both in memory and through a real file. The figures for memory were measured by hand.
