@@ -13,7 +13,7 @@ fn main() {
 
   // This fails if the bytes are truncated or damaged.
   filter = Filter.from_bytes(saved)
-  if filter.might_contain("RR123456785GB") { Console.print("Ask the register.") }
+  if filter.might_contain("RR123456785GB") { Console.print("Ask.") }  // Ask.
 
   // With many labels at hand, a batch is about twice as fast.
   labels = ["RR123456785GB", "RR000000014GB"]
@@ -98,7 +98,7 @@ fn main() {
   _ = office.publish()  // This one never arrives, so the next is out of step.
   office.filter.add("RR000000003GB")
   sorter.receive(office.publish())
-  Console.print("{sorter.must_ask_register("RR999999999GB")}")  // true, as for every parcel
+  Console.print("{sorter.must_ask_register("RR999999999GB")}")  // true
 
   sorter.catch_up(office)
   Console.print("{sorter.must_ask_register("RR999999999GB")}")  // false
