@@ -26,3 +26,19 @@ test "a sorter that gets every update stays caught up" {
   sorter.receive(office.publish())
   expect sorter.asks(1) and sorter.asks(501) and not sorter.asks(2000)
 }
+
+fn Sorter.restart(edit self) { self = Sorter { filter: Filter.from_bytes(@filter.to_bytes()) } }
+
+test "a sorter that restarts after a refusal asks about every parcel until it has caught up" {
+  var office = new_office()
+  var sorter = caught_up_with(office)
+  office.filter.add(label(501))
+  _ = office.publish()
+  office.filter.add(label(502))
+  sorter.receive(office.publish())
+
+  sorter.restart()
+  expect sorter.asks(501) and sorter.asks(2000)
+  sorter.catch_up(office)
+  expect sorter.asks(501) and sorter.asks(502) and not sorter.asks(2000)
+}
