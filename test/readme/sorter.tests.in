@@ -42,3 +42,58 @@ test "a sorter that restarts after a refusal asks about every parcel until it ha
   sorter.catch_up(office)
   expect sorter.asks(501) and sorter.asks(502) and not sorter.asks(2000)
 }
+
+type Step = redirect | send | lose | send_cut | send_again(u8) | restart | catch_up
+
+fn would_refuse(sorter: Sorter, update: [u8]) -> Bool {
+  var filter = copy sorter.filter
+  _ = filter.apply(update) catch _ { return true }
+  false
+}
+
+test "whatever happens, a sorter only rules out the parcels that it can be sure of" (
+  steps: List<Step>,
+) {
+  var office = new_office()
+  var sorter = caught_up_with(office)
+  var sent: List<List<u8>> = [office.publish()]
+
+  // The office's labels end at `last`, and the sorter has been told of those up to `told`.
+  var last = 500, told = 500, is_unsure = false
+  for step in steps {
+    match step {
+      :redirect => {
+        last += 1
+        office.filter.add(label(last))
+      }
+      :lose => sent.push(office.publish())
+      :send => {
+        update = office.publish()
+        if would_refuse(sorter, update) { is_unsure = true } else { told = last }
+        sorter.receive(update)
+        sent.push(update)
+      }
+      :send_cut => {
+        sorter.receive(office.publish()[..47])
+        is_unsure = true
+      }
+      :send_again(n) => {
+        update = sent[n % sent.size]
+        if would_refuse(sorter, update) { is_unsure = true }
+        sorter.receive(update)
+      }
+      :restart => {
+        sorter.restart()
+        is_unsure = true
+      }
+      :catch_up => {
+        sorter.catch_up(office)
+        told = if office.last_sent.stamp() == office.filter.stamp() { last } else { told }
+        is_unsure = false
+      }
+    }
+
+    for number in 490..=told { expect sorter.asks(number) }
+    expect sorter.asks(2000) == is_unsure
+  }
+}
