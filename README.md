@@ -61,7 +61,8 @@ fn Office.publish(edit self) -> List<u8> {
   update
 }
 
-type Sorter { filter: Filter, is_behind: Bool = false }
+// It starts out as behind, since it can't know what it missed while it was off.
+type Sorter { filter: Filter, is_behind: Bool = true }
 
 fn Sorter.receive(edit self, update: [u8]) {
   _ = @filter.apply(update) catch e {
@@ -90,6 +91,7 @@ fn main() {
   morning = Filter.new(capacity: 1_000_000, false_alarm_rate: 0.01)
   var office = Office { filter: morning, last_sent: morning }
   var sorter = Sorter { filter: Filter.from_bytes(morning.to_bytes()) }
+  sorter.catch_up(office)
 
   office.filter.add("RR000000001GB")
   sorter.receive(office.publish())
@@ -106,7 +108,7 @@ fn main() {
 }
 ```
 
-**After any refusal, a sorter has to ask the register about every parcel until it has caught up.** Its filter is unchanged, and may lack redirections. It has caught up when its stamp is the office's latest. An answer of `:applied` or `:already_current` doesn't show that, since the update may have been an old one.
+**After it starts, and after any refusal, a sorter or scanner has to ask the register about every parcel until it has caught up.** Its filter may lack redirections. It has caught up when its stamp is the office's latest. An answer of `:applied` or `:already_current` doesn't show that, since the update may have been an old one.
 
 - If the bytes were truncated or damaged, it asks for them again.
 - If it's out of step, it asks for the update that starts at its own stamp, and so on to the latest. If the office has none, or the update's version is unknown, it loads the whole filter.
