@@ -1,5 +1,7 @@
 // Tests of README.md's office and sorter. test/readme.sh puts this file beside that example.
 
+import tasks
+
 fn label(number: Int) -> Text { "RR{number.zero_pad(9)}GB" }
 
 fn holding(first: Int, last: Int) -> Filter {
@@ -41,6 +43,32 @@ test "a sorter that restarts after a refusal asks about every parcel until it ha
   expect sorter.asks(501) and sorter.asks(2000)
   sorter.catch_up(office)
   expect sorter.asks(501) and sorter.asks(502) and not sorter.asks(2000)
+}
+
+test "a sorter keeps a label of its own, also over a restart, and the office gets it" {
+  var office = new_office()
+  var sorter = caught_up_with(office)
+  sorter.filter.add(label(999))
+  if each(false, true) { sorter.restart() }
+  office.filter.add(label(501))
+  sorter.receive(office.publish())
+
+  sorter.catch_up(office)
+  expect sorter.asks(501) and sorter.asks(999) and not sorter.asks(2000)
+  expect office.filter.might_contain(label(999))
+}
+
+test "a sorter catches up after a rebuild, even if the office kept an update with nothing new" {
+  tasks.isolated(limits: tasks.Limits { cpu: :total(2s) }, () => {
+    var office = new_office()
+    var sorter = caught_up_with(office)
+    sorter.receive(office.publish())
+    office = Office { filter: holding(2, 501), last_sent: holding(2, 501), updates: office.updates }
+
+    sorter.catch_up(office)
+    expect sorter.filter.stamp() == office.filter.stamp()
+    expect sorter.asks(501) and not sorter.asks(1)
+  })
 }
 
 type Step = redirect | send | lose | send_cut | send_again(u8) | restart | catch_up
