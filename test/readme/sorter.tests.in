@@ -71,7 +71,21 @@ test "a sorter catches up after a rebuild, even if the office kept an update wit
   })
 }
 
-type Step = redirect | send | lose | send_cut | send_again(u8) | restart | catch_up
+// A rebuild that drops the newest label goes back to an earlier stamp, so kept updates can lead
+// away from the latest one.
+type Dropped = oldest | newest
+
+type Step =
+  | redirect
+  | rebuild(Dropped)
+  | spoil_kept_updates
+  | send
+  | lose
+  | send_cut
+  | send_again(u8)
+  | add_own
+  | restart
+  | catch_up
 
 fn would_refuse(sorter: Sorter, update: [u8]) -> Bool {
   var filter = copy sorter.filter
@@ -86,13 +100,25 @@ test "whatever happens, a sorter only rules out the parcels that it can be sure 
   var sorter = caught_up_with(office)
   var sent: List<List<u8>> = [office.publish()]
 
-  // The office's labels end at `last`, and the sorter has been told of those up to `told`.
-  var last = 500, told = 500, is_unsure = false
+  // The office's labels go from `first` to `last`, and the sorter has been told of those up to
+  // `told`.
+  var first = 1, last = 500, told = 500, own = List<Int>(), is_unsure = false
   for step in steps {
     match step {
       :redirect => {
         last += 1
         office.filter.add(label(last))
+      }
+      :rebuild(dropped) => {
+        if dropped is :oldest { first += 1 } else { last -= 1 }
+        told = min(told, last)
+        rebuilt = holding(first, last)
+        office = Office { filter: rebuilt, last_sent: rebuilt, updates: office.updates }
+      }
+      :spoil_kept_updates => for start in office.updates.keys() { office.updates[start] = [] }
+      :add_own => {
+        sorter.filter.add(label(9000 + own.size))
+        own.push(9000 + own.size)
       }
       :lose => sent.push(office.publish())
       :send => {
@@ -118,10 +144,12 @@ test "whatever happens, a sorter only rules out the parcels that it can be sure 
         sorter.catch_up(office)
         told = if office.last_sent.stamp() == office.filter.stamp() { last } else { told }
         is_unsure = false
+        expect own.all(number => office.filter.might_contain(label(number)))
       }
     }
 
     for number in 490..=told { expect sorter.asks(number) }
+    expect own.all(number => sorter.asks(number))
     expect sorter.asks(2000) == is_unsure
   }
 }
