@@ -49,72 +49,155 @@ The hash and the checksum have no secret. They won't stop someone who crafts lab
 An office keeps a copy of the filter that it last sent, and sends an update from that to the one it has now. Other offices' filters can be merged into its own first.
 
 ```stet
+import io
+import json
 import parcels/bloom { Filter }
 
-// It keeps the updates that it has sent, by their start stamps.
-type Office { filter: Filter, last_sent: Filter, updates: Map<u64, List<u8>> = Map() }
-
-fn Office.publish(edit self) -> List<u8> {
-  update = bloom.make_update(@last_sent, @filter)
-  @updates[bloom.update_stamps(update).start] = update
-  @last_sent = @filter
-  update
+type Office {
+  filter: Filter,
+  last_sent: Filter,
+  updates: Map<u64, List<u8>> = Map(),  // These are kept for catching up, by their start stamps.
+  outbox: List<List<u8>> = [],  // These have yet to go out to everyone.
 }
 
-// It starts out as behind, since it can't know what it missed while it was off.
-type Sorter { filter: Filter, is_behind: Bool = true }
+fn Office.new(filter: Filter) -> Office { Office { filter, last_sent: filter } }
+
+fn Office.publish(edit self) {
+  update = bloom.make_update(@last_sent, @filter)
+  @updates[bloom.update_stamps(update).start] = update
+  @outbox.push(update)
+  @last_sent = @filter
+}
+
+// No update can drop a label, so this sends one with nothing new from the rebuilt filter. Everyone
+// refuses that, and catches up.
+fn Office.rebuild(edit self, rebuilt: Filter) {
+  self = Office.new(rebuilt)
+  @publish()
+}
+
+type Sorter { folder: Path, own_labels: Set<Text>, filter: Filter?, is_behind: Bool }
+
+// A sorter starts out as behind, since it can't know what it missed while it was off. It can do
+// without its saved filter, but not without its own labels.
+fn Sorter.start(folder: Path) -> Sorter {
+  saved = io.read_text("{folder}/labels") catch io.Error { reason: :missing, .. } { "[]" }
+  filter: Filter? = load("{folder}/filter") catch _ { none }
+  Sorter { folder, own_labels: json.decode<Set<Text>>(saved), filter, is_behind: true }
+}
+
+fn load(path: Path) -> Filter {
+  file = io.open(path)
+  Filter.load(file.size(), (at, edit buffer) => file.read_at(at, edit buffer))
+}
+
+// Saving now and then leaves less to catch up on after a restart.
+fn Sorter.save_filter(self) {
+  if @filter is some(filter) { io.save_with("{@folder}/filter", write => filter.save(write)) }
+}
+
+fn Sorter.must_ask_register(self, label: Str) -> Bool {
+  filter = @filter else return true
+  @is_behind or filter.might_contain(label) or @own_labels.has(label)
+}
+
+// Its own labels stay out of the filter, which a load replaces. It's behind until the office has
+// them.
+fn Sorter.add_own(edit self, label: Str) {
+  @own_labels.add(label)
+  @is_behind = true
+  io.save("{@folder}/labels", json.encode(@own_labels))
+}
+
+// Call this only when the redirection has expired.
+fn Sorter.expire_own(edit self, label: Str) {
+  @own_labels.swap_remove(label)
+  io.save("{@folder}/labels", json.encode(@own_labels))
+}
 
 fn Sorter.receive(edit self, update: [u8]) {
-  _ = @filter.apply(update) catch e {
+  edit filter = @filter else return
+  _ = filter.apply(update) catch e {
     Log.line("an update was refused: {e}")
     @is_behind = true
   }
 }
 
-// A filter that's behind may rule out a parcel that has been redirected.
-fn Sorter.must_ask_register(self, label: Str) -> Bool { @is_behind or @filter.might_contain(label) }
+// Call this whenever the sorter is behind. If anything here fails, it still is.
+fn Sorter.catch_up(edit self, edit office: Office) {
+  @is_behind = true
 
-// The sorter tells the office its stamp, and gets the update that starts there, or else the whole
-// filter. If anything here fails, the sorter is still behind.
-fn Sorter.catch_up(edit self, office: Office) {
-  while @filter.stamp() != office.last_sent.stamp() {
-    match office.updates.get(@filter.stamp()) {
-      some(update) => { _ = @filter.apply(update) }
-      none => @filter = Filter.from_bytes(office.last_sent.to_bytes())
-    }
-  }
-
+  // It hands in all of its labels each time, since a rebuild may have left some out.
+  for label in @own_labels { office.filter.add(label) }
+  office.publish()
+  @fetch_latest(office)
   @is_behind = false
 }
 
+// Asks for the update that starts at its stamp, and so on. Old updates may lead in a circle, so it
+// takes no more than the office has, and then settles for the whole filter.
+fn Sorter.fetch_latest(edit self, office: Office) {
+  latest = office.last_sent.stamp()
+  for _ in 0..=office.updates.size {
+    stamp = @filter?.stamp() else break
+    if stamp == latest { return }
+    @receive(office.updates.get(stamp) else break)
+  }
+
+  // This stands for a download.
+  io.save_with("{@folder}/filter", write => office.last_sent.save(write))
+  @filter = load("{@folder}/filter")
+}
+
+fn deliver(edit office: Office, edit sorter: Sorter) {
+  for update in office.outbox.take() { sorter.receive(update) }
+}
+
+fn filter_of(labels: [Str]) -> Filter {
+  var filter = Filter.new(capacity: 1_000_000, false_alarm_rate: 0.01)
+  for label in labels { filter.add(label) }
+  filter
+}
+
 fn main() {
-  morning = Filter.new(capacity: 1_000_000, false_alarm_rate: 0.01)
-  var office = Office { filter: morning, last_sent: morning }
-  var sorter = Sorter { filter: Filter.from_bytes(morning.to_bytes()) }
-  sorter.catch_up(office)
+  io.with_temp_folder(folder => {
+    var office = Office.new(filter_of(["RR000000001GB"]))
+    var sorter = Sorter.start(folder)
+    sorter.catch_up(edit office)
 
-  office.filter.add("RR000000001GB")
-  sorter.receive(office.publish())
+    office.filter.add("RR000000002GB")
+    office.publish()
+    office.outbox.clear()  // This update never arrives, so the next is out of step.
+    office.filter.add("RR000000003GB")
+    office.publish()
+    deliver(edit office, edit sorter)
+    Console.print("{sorter.must_ask_register("RR999999999GB")}")  // true
 
-  office.filter.add("RR000000002GB")
-  _ = office.publish()  // This one never arrives, so the next is out of step.
-  office.filter.add("RR000000003GB")
-  sorter.receive(office.publish())
-  Console.print("{sorter.must_ask_register("RR999999999GB")}")  // true
+    // It adds a label of its own, and restarts before it has caught up.
+    sorter.add_own("RR000000004GB")
+    sorter.save_filter()
+    sorter = Sorter.start(folder)
+    Console.print("{sorter.must_ask_register("RR999999999GB")}")  // true
+    sorter.catch_up(edit office)
+    Console.print("{sorter.must_ask_register("RR999999999GB")}")  // false
+    Console.print("{sorter.must_ask_register("RR000000002GB")}")  // true
 
-  sorter.catch_up(office)
-  Console.print("{sorter.must_ask_register("RR999999999GB")}")  // false
-  Console.print("{sorter.must_ask_register("RR000000002GB")}")  // true
+    // The first redirection expires.
+    office.rebuild(filter_of(["RR000000002GB", "RR000000003GB"]))
+    deliver(edit office, edit sorter)
+    if sorter.is_behind { sorter.catch_up(edit office) }
+    Console.print("{sorter.must_ask_register("RR000000001GB")}")  // false
+    Console.print("{office.filter.might_contain("RR000000004GB")}")  // true
+  })
 }
 ```
 
 **After it starts, and after any refusal, a sorter or scanner has to ask the register about every parcel until it has caught up.** Its filter may lack redirections. It has caught up when its stamp is the office's latest. An answer of `:applied` or `:already_current` doesn't show that, since the update may have been an old one.
 
-- If the bytes were truncated or damaged, it asks for them again.
-- If it's out of step, it asks for the update that starts at its own stamp, and so on to the latest. If the office has none, or the update's version is unknown, it loads the whole filter.
-- A sorter that added labels of its own is out of step with every update. It has to pass them to the office first, as labels or as a filter to merge, or loading the office's filter would lose them.
-- A rebuild without expired redirections can't be sent as an update. The office drops the updates that it kept, and every sorter loads the whole filter.
-- A sorter only learns that it missed an update when another arrives. So in a quiet spell the office can send one with nothing new, which takes 48 bytes.
+- **A sorter keeps its own labels itself,** on its disk, until they expire. It hands them to the office as labels, whenever it catches up.
+- **Catching up always ends,** whatever updates the office kept. If they don't lead to the latest stamp, or are refused, the sorter loads the whole filter.
+- **A rebuild** without expired redirections can't be sent as an update, so every sorter loads the whole filter.
+- A sorter only learns that it missed an update when another arrives. So in a quiet spell the office can publish one with nothing new, which takes 48 bytes.
 
 ## A half-size copy for a scanner
 A half-size copy is an ordinary filter, with the same saved form. It takes more labels, merges, has a stamp, and can be halved again. It gives more false alarms than the original, and has no planned capacity or target of its own, so its `current_false_alarm_rate()` tells the office whether it's good enough to send.

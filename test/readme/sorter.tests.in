@@ -1,6 +1,8 @@
 // Tests of README.md's office and sorter. test/readme.sh puts this file beside that example.
 
-import tasks
+import system { FakeDisk }
+
+with Fs, Disk, FileInfo, FileControl = FakeDisk.new()
 
 fn label(number: Int) -> Text { "RR{number.zero_pad(9)}GB" }
 
@@ -10,65 +12,131 @@ fn holding(first: Int, last: Int) -> Filter {
   filter
 }
 
-fn new_office() -> Office { Office { filter: holding(1, 500), last_sent: holding(1, 500) } }
+fn new_office() -> Office { Office.new(holding(1, 500)) }
 
-fn caught_up_with(office: Office) -> Sorter {
-  var sorter = Sorter { filter: Filter.new(1000, 0.01) }
-  sorter.catch_up(office)
+// Publishes, and returns just that update. Any others that were waiting to go out are lost.
+fn Office.next_update(edit self) -> List<u8> {
+  @publish()
+  @outbox.take().last() else panic("nothing was published")
+}
+
+fn Office.rebuild_and_keep_updates(edit self, rebuilt: Filter) {
+  kept = @updates
+  @rebuild(rebuilt)
+  @updates = kept
+}
+
+fn caught_up_with(edit office: Office) -> Sorter {
+  var sorter = Sorter.start(".")
+  sorter.catch_up(edit office)
   sorter
 }
 
 fn Sorter.asks(self, number: Int) -> Bool { @must_ask_register(label(number)) }
 
+fn Sorter.restart(edit self) { self = Sorter.start(@folder) }
+
 test "a sorter that gets every update stays caught up" {
   var office = new_office()
-  var sorter = caught_up_with(office)
+  var sorter = caught_up_with(edit office)
   office.filter.add(label(501))
-  sorter.receive(office.publish())
-  sorter.receive(office.publish())
+  sorter.receive(office.next_update())
+  sorter.receive(office.next_update())
   expect sorter.asks(1) and sorter.asks(501) and not sorter.asks(2000)
 }
 
-fn Sorter.restart(edit self) { self = Sorter { filter: Filter.from_bytes(@filter.to_bytes()) } }
-
 test "a sorter that restarts after a refusal asks about every parcel until it has caught up" {
   var office = new_office()
-  var sorter = caught_up_with(office)
+  var sorter = caught_up_with(edit office)
   office.filter.add(label(501))
-  _ = office.publish()
+  _ = office.next_update()
   office.filter.add(label(502))
-  sorter.receive(office.publish())
+  sorter.receive(office.next_update())
 
   sorter.restart()
   expect sorter.asks(501) and sorter.asks(2000)
-  sorter.catch_up(office)
+  saved = io.read("filter")
+  sorter.catch_up(edit office)
   expect sorter.asks(501) and sorter.asks(502) and not sorter.asks(2000)
+
+  // The kept updates were enough, so it didn't fetch the whole filter.
+  expect io.read("filter") == saved
 }
 
 test "a sorter keeps a label of its own, also over a restart, and the office gets it" {
   var office = new_office()
-  var sorter = caught_up_with(office)
-  sorter.filter.add(label(999))
+  var sorter = caught_up_with(edit office)
+  sorter.add_own(label(999))
   if each(false, true) { sorter.restart() }
   office.filter.add(label(501))
-  sorter.receive(office.publish())
+  sorter.receive(office.next_update())
 
-  sorter.catch_up(office)
+  expect sorter.is_behind
+  sorter.catch_up(edit office)
   expect sorter.asks(501) and sorter.asks(999) and not sorter.asks(2000)
   expect office.filter.might_contain(label(999))
 }
 
-test "a sorter catches up after a rebuild, even if the office kept an update with nothing new" {
-  tasks.isolated(limits: tasks.Limits { cpu: :total(2s) }, () => {
-    var office = new_office()
-    var sorter = caught_up_with(office)
-    sorter.receive(office.publish())
-    office = Office { filter: holding(2, 501), last_sent: holding(2, 501), updates: office.updates }
+test "another sorter gets a label that was handed in, and stays caught up" {
+  var office = new_office()
+  var other = caught_up_with(edit office), sorter = Sorter.start("/tmp")
+  sorter.add_own(label(999))
+  sorter.catch_up(edit office)
+  deliver(edit office, edit other)
+  expect other.asks(999) and not other.asks(2000)
+}
 
-    sorter.catch_up(office)
-    expect sorter.filter.stamp() == office.filter.stamp()
-    expect sorter.asks(501) and not sorter.asks(1)
-  })
+test "a label of its own outlasts a rebuild, unless it has expired" {
+  var office = new_office()
+  var sorter = caught_up_with(edit office)
+  sorter.add_own(label(999))
+  sorter.catch_up(edit office)
+  has_expired = each(false, true)
+  if has_expired { sorter.expire_own(label(999)) }
+
+  office.rebuild(holding(1, 500))
+  sorter.restart()
+  sorter.catch_up(edit office)
+  expect sorter.asks(999) != has_expired
+  expect office.filter.might_contain(label(999)) != has_expired
+}
+
+test "a sorter catches up after a rebuild, even if the office kept an update with nothing new" {
+  var office = new_office()
+  var sorter = caught_up_with(edit office)
+  sorter.receive(office.next_update())
+  rebuilt = holding(2, 501)
+  if each(false, true) { office.rebuild_and_keep_updates(rebuilt) } else { office.rebuild(rebuilt) }
+  deliver(edit office, edit sorter)
+  expect sorter.asks(501)
+
+  sorter.catch_up(edit office)
+  expect sorter.filter?.stamp() == rebuilt.stamp()
+  expect sorter.asks(501) and not sorter.asks(1)
+}
+
+test "a sorter starts with a damaged filter, but not with damaged labels" {
+  var office = new_office()
+  io.save("filter", "BBLM")
+  var sorter = Sorter.start(".")
+  sorter.receive(office.next_update())
+  expect sorter.asks(2000)
+  sorter.catch_up(edit office)
+  expect sorter.asks(1) and not sorter.asks(2000)
+
+  io.save("labels", `["RR0`)
+  expect Sorter.start(".") fails _
+}
+
+test "a sorter that fails to catch up asks about every parcel" {
+  var office = new_office()
+  var sorter = caught_up_with(edit office)
+  office.rebuild(holding(2, 501))
+  Disk.failing_syncs = 1
+  expect sorter.catch_up(edit office) fails _
+  expect sorter.asks(501) and sorter.asks(2000)
+  sorter.catch_up(edit office)
+  expect sorter.asks(501) and not sorter.asks(2000)
 }
 
 // A rebuild that drops the newest label goes back to an earlier stamp, so kept updates can lead
@@ -84,11 +152,12 @@ type Step =
   | send_cut
   | send_again(u8)
   | add_own
-  | restart
+  | save
+  | lose_power(u8)
   | catch_up
 
 fn would_refuse(sorter: Sorter, update: [u8]) -> Bool {
-  var filter = copy sorter.filter
+  var filter = copy (sorter.filter else return true)
   _ = filter.apply(update) catch _ { return true }
   false
 }
@@ -97,8 +166,8 @@ test "whatever happens, a sorter only rules out the parcels that it can be sure 
   steps: List<Step>,
 ) {
   var office = new_office()
-  var sorter = caught_up_with(office)
-  var sent: List<List<u8>> = [office.publish()]
+  var sorter = caught_up_with(edit office)
+  var sent: List<List<u8>> = [office.next_update()]
 
   // The office's labels go from `first` to `last`, and the sorter has been told of those up to
   // `told`.
@@ -112,23 +181,23 @@ test "whatever happens, a sorter only rules out the parcels that it can be sure 
       :rebuild(dropped) => {
         if dropped is :oldest { first += 1 } else { last -= 1 }
         told = min(told, last)
-        rebuilt = holding(first, last)
-        office = Office { filter: rebuilt, last_sent: rebuilt, updates: office.updates }
+        office.rebuild_and_keep_updates(holding(first, last))
       }
       :spoil_kept_updates => for start in office.updates.keys() { office.updates[start] = [] }
       :add_own => {
-        sorter.filter.add(label(9000 + own.size))
+        sorter.add_own(label(9000 + own.size))
         own.push(9000 + own.size)
+        is_unsure = true
       }
-      :lose => sent.push(office.publish())
+      :lose => sent.push(office.next_update())
       :send => {
-        update = office.publish()
+        update = office.next_update()
         if would_refuse(sorter, update) { is_unsure = true } else { told = last }
         sorter.receive(update)
         sent.push(update)
       }
       :send_cut => {
-        sorter.receive(office.publish()[..47])
+        sorter.receive(office.next_update()[..47])
         is_unsure = true
       }
       :send_again(n) => {
@@ -136,13 +205,15 @@ test "whatever happens, a sorter only rules out the parcels that it can be sure 
         if would_refuse(sorter, update) { is_unsure = true }
         sorter.receive(update)
       }
-      :restart => {
+      :save => sorter.save_filter()
+      :lose_power(seed) => {
+        Disk.restart(seed)
         sorter.restart()
         is_unsure = true
       }
       :catch_up => {
-        sorter.catch_up(office)
-        told = if office.last_sent.stamp() == office.filter.stamp() { last } else { told }
+        sorter.catch_up(edit office)
+        told = last
         is_unsure = false
         expect own.all(number => office.filter.might_contain(label(number)))
       }
