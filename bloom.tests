@@ -258,6 +258,13 @@ test "a filter too large to be taken on trust still loads, with no second copy" 
   })
 }
 
+test "a filter of 8.4 MB is made under a limit of 10 MB" {
+  expect bytes_needed(6_800_000, 0.01) == 8_440_768
+  tasks.isolated(limits: tasks.Limits { memory: 10 << 20 }, () => {
+    expect Filter.new(6_800_000, 0.01).size_in_bytes() == 8_440_768
+  })
+}
+
 type Unplugged {}
 
 test "a failure to write or read reaches the caller" {

@@ -3,26 +3,11 @@
 // call is too slow.
 
 import bloom { Filter, Fingerprint }
+import ./checks { add_singly, check, label }
 
 const time_limit = 100ms
 
-type Broken { rule: Text }
-
-Broken is Shown {
-  fn text(self) -> Text { @rule }
-}
-
-fn check(holds: Bool, rule: Str) {
-  if not holds { fail Broken { rule } }
-}
-
-fn label(number: Int) -> Text { "RR{number.zero_pad(9)}GB" }
-
 fn empty_filter() -> Filter { Filter.new(10_000_000, 0.01) }
-
-fn add_singly(edit filter: Filter, first: Int, last: Int) {
-  for number in first..=last { filter.add(label(number)) }
-}
 
 // Prints and returns the time that a call takes, on a fresh copy of the filter. It's the best of
 // five tries, so that a busy machine passes.
