@@ -32,4 +32,43 @@ fn check_scanner(folder: Path) {
   })
 }
 
-fn main() { io.with_temp_folder(folder => check_scanner(folder)) }
+// Every way to get this filter has to fit in 1 MB more than its size.
+fn check_filter(capacity: Size, rate: F64, path: Path) {
+  filter = Filter.new(capacity, rate)
+  size = filter.size_in_bytes()
+  whole = filter.to_bytes()
+  io.save(path, whole, durable: false)
+
+  tasks.isolated(limits: tasks.Limits { memory: size + megabyte }, () => {
+    check(Filter.new(capacity, rate) == filter, "the new filter differs")
+    check(load(path) == filter, "the filter that was loaded in pieces differs")
+    check(Filter.from_bytes(whole) == filter, "the filter that was loaded whole differs")
+  })
+}
+
+fn check_half(capacity: Size) {
+  filter = Filter.new(capacity, 0.01)
+  size = filter.size_in_bytes().ceil_div(128) * 64
+  tasks.isolated(limits: tasks.Limits { memory: size + megabyte }, () => {
+    check(filter.half_size_copy().size_in_bytes() == size, "the copy has another size")
+  })
+}
+
+fn check_filters(path: Path) {
+  largest = 13_520_820
+  check(bloom.bytes_needed(largest, 0.01) == 16 * megabyte, "the plan changed")
+  for step in 0..=40 { check_filter(largest * step / 40, 0.01, path) }
+  for step in 1..=40 { check_half(2 * largest * step / 40) }
+
+  // Planning takes the most memory when a block holds the most labels.
+  for capacity in [20_000, 100_000] {
+    for rate in [1e-12, 0.5, 1.0 - F64.epsilon() / 2.0] { check_filter(capacity, rate, path) }
+  }
+}
+
+fn main() {
+  io.with_temp_folder(folder => {
+    check_filters("{folder}/filter")
+    check_scanner(folder)
+  })
+}
