@@ -21,6 +21,7 @@
 15. If an update can be made from one filter to another, one can be made between their half-size copies.
 16. Halving the 28 MB filter, for ten million labels at 0.01%, takes under a tenth of a second.
 17. A sorter or scanner that follows README.md never loses a label of its own, and rules out no parcel between a start or a refusal and catching up. Catching up always ends, whatever updates the office kept.
+18. Making a filter of up to 16 MB, or loading it in pieces, takes at most 1 MB more than its size. A scanner loads its copy and applies an update of a thousand labels within an enforced 16 MB. Such limits count reserved memory, and their 1 MB is 1,048,576 bytes.
 
 ## Other rules
 - A half-size copy is an ordinary filter with the same probes and half as many blocks, rounded up, and no capacity or target of its own. Counting from 0, its block n has the bits of the original's blocks 2n and 2n + 1, and of 2n - 1 too if the original has an odd number. A filter of one block is refused as too small.

@@ -255,7 +255,8 @@ At 0.01% the filter takes 28 MB. The day peaks at 29 MB with `save` and `load`, 
 
 - Single queries in a loop overlap their waits for memory. One that can't, as when its label was only just written, took about 130 ns at 0.01%.
 - A single add doesn't wait for memory. A filter of 256 KB or more keeps its last 16 labels in a *backlog* while their blocks are fetched, and queries and saves count those too. Asking about one of them takes about twice as long.
-- A filter of over 8 MB reserves at least 33 MB of address space, which gets it huge pages on Linux. It may use up to 2 MB more memory than `bytes_needed` says.
+- Making a filter of up to 16 MB, or loading it in pieces, takes at most 1 MB more than its size, reserved memory included. In a limit like these, 1 MB is 1,048,576 bytes.
+- A filter of over 16 MB reserves at least 33 MB of address space, which gets it huge pages on Linux. It may use up to 2 MB more memory than `bytes_needed` says.
 
 An update takes 48 bytes, and 16 for every seven new bits in a block, rounded up. That's at most 16 for each label if the filter has up to seven probes, as it does at 1%. If the filter's blocks would be shorter, it holds those instead, so it's never more than 24 bytes longer than the saved filter. Making one takes about twice its size in memory. bench/updates.stet times a filter for ten million labels at 1%:
 

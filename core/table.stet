@@ -52,11 +52,12 @@ inline fn Backlog.has_any_for(self, index: Size) -> Bool {
 
 // Returns how many blocks a list should have room for, to hold this many.
 //
-// Past 8 MB, a query is about a tenth faster if the blocks are in huge pages. Stet's allocator only
-// makes sure of those for a list of over 32 MB, since a smaller one may reuse pages that were
-// freed. The room that's never filled takes address space, but at most 2 MB of memory.
+// In a large table, a query is about a tenth faster if the blocks are in huge pages. Stet's
+// allocator only makes sure of those for a list of over 32 MB, since a smaller one may reuse pages
+// that were freed. The room that's never filled takes at most 2 MB of memory, but all of it counts
+// against an enforced limit. So a table that could fit in a scanner's 16 MB gets none.
 pub fn room_for(count: sizing.BlockCount) -> Size {
-  if count > 8 * megabyte { max(count, 33 * megabyte) } else { count }
+  if count > 16 * megabyte { max(count, 33 * megabyte) } else { count }
 }
 
 // Returns the room to have when only some of the blocks have arrived, and the rest may never come.
