@@ -66,7 +66,27 @@ fn check_filters(path: Path) {
   }
 }
 
+// Making an update has to fit in twice its size plus 1 MB. Returns its size.
+fn check_update(earlier: Filter, later: Filter) -> Size {
+  update = bloom.make_update(earlier, later)
+  tasks.isolated(limits: tasks.Limits { memory: 2 * update.size + megabyte }, () => {
+    check(bloom.make_update(earlier, later) == update, "the update changed")
+  })
+
+  update.size
+}
+
+fn check_long_updates() {
+  empty = Filter.new(10_000_000, 0.01)
+  for (last, size) in [(700_000, 10_679_824), (900_000, 12_410_224)] {
+    var later = copy empty
+    add_singly(edit later, 1, last)
+    check(check_update(empty, later) == size, "the update has another size")
+  }
+}
+
 fn main() {
+  check_long_updates()
   io.with_temp_folder(folder => {
     check_filters("{folder}/filter")
     check_scanner(folder)
