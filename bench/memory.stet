@@ -85,8 +85,22 @@ fn check_long_updates() {
   }
 }
 
+// The updates grow by a quarter at a time, from nothing new until they hold the whole filter.
+fn check_updates_of_any_size(capacity: Size, rate: F64) {
+  empty = Filter.new(capacity, rate)
+  var later = copy empty, last = 0
+  while check_update(empty, later) < empty.size_in_bytes() {
+    more = max(1000, last / 4)
+    add_singly(edit later, last + 1, last + more)
+    last += more
+  }
+}
+
 fn main() {
   check_long_updates()
+  check_updates_of_any_size(10_000_000, 0.01)
+  check_updates_of_any_size(10_000_000, 0.0001)
+  check_updates_of_any_size(300_000, 1e-9)
   io.with_temp_folder(folder => {
     check_filters("{folder}/filter")
     check_scanner(folder)
