@@ -252,11 +252,15 @@ inline fn eight_sums(hash: u64, prober: Prober, round: Round) -> [u32; lanes] {
   sums
 }
 
-// Returns the chance that a random hash finds all of its bits set.
-pub fn match_rate(block: Block, probes: Probes) -> F64 {
+pub inline fn count_ones(block: Block) -> Size {
   var ones = 0
   for word in block { ones += word.count_ones() }
-  (F64(ones) / F64(bits)).powi(probes)
+  ones
+}
+
+// Returns the chance that a random hash finds all of its bits set.
+pub fn match_rate(block: Block, probes: Probes) -> F64 {
+  (F64(count_ones(block)) / F64(bits)).powi(probes)
 }
 
 // Returns the bits that the first block has and the second lacks.

@@ -14,10 +14,11 @@ pub const bytes = 16
 const slots = 7
 const position_bits = 9
 
-pub data Patch { index: u64, positions: [Position; slots] }
+// The positions stay packed, so that a patch takes no more memory than it does to send.
+pub data Patch { index: u64, packed: u64 }
 
 pub spec fn Patch.has(self, at: u32) -> Bool {
-  any slot in 0..slots { @positions[slot] == at }
+  any slot in 0..slots { unpack(@packed)[slot] == at }
 }
 
 // Whether any of the patches sets this bit.
@@ -34,13 +35,14 @@ pub spec fn is_new(earlier: Table, later: Table, index: Int, at: u32) -> Bool {
 pub fn Patch.to_block(self) -> Block {
   claim every at: u32 { block.is_set(result, at) == @has(at) }
 
+  positions = unpack(@packed)
   var found = block.empty
-  for slot in 0..slots { block.set(edit found, @positions[slot]) }
+  for slot in 0..slots { block.set(edit found, positions[slot]) }
   found
 }
 
 // Returns patches for the bits that only the later table has, or none if that takes over `limit`.
-pub fn between(earlier: Table, later: Table, limit: Size) -> List<Patch>? {
+pub simd fn between(earlier: Table, later: Table, limit: Size) -> List<Patch>? {
   require earlier.matches(later)
   claim if result is some(found) {
     found.size <= limit and every one in found { one.index < later.block_count() }
@@ -54,7 +56,9 @@ pub fn between(earlier: Table, later: Table, limit: Size) -> List<Patch>? {
     }
   }
 
+  // A list that grew as it was filled could take twice the room.
   var patches = List<Patch>()
+  patches.reserve_exact(min(count_between(earlier, later), limit))
   for index in 0..later.block_count() {
     invariant patches.size <= limit and every one in patches { one.index < index }
 
@@ -66,6 +70,7 @@ pub fn between(earlier: Table, later: Table, limit: Size) -> List<Patch>? {
     }
 
     var left = block.without(later.block_at(index), earlier.block_at(index))
+    if left == block.empty { continue }  // In a short update, most blocks have nothing new.
     while take_patch(edit left, index) is some(next) {
       invariant patches.size <= limit and every one in patches { one.index <= index }
       invariant every done in 0..index {
@@ -89,6 +94,19 @@ pub fn between(earlier: Table, later: Table, limit: Size) -> List<Patch>? {
   patches
 }
 
+// Returns how many patches it takes to set the bits that only the later table has.
+simd fn count_between(earlier: Table, later: Table) -> Size {
+  require earlier.matches(later)
+
+  var count: Size = 0
+  for index in 0..later.block_count() {
+    new_bits = block.without(later.block_at(index), earlier.block_at(index))
+    count += block.count_ones(new_bits).ceil_div(slots)
+  }
+
+  count
+}
+
 // Moves up to seven bits out of the block, and into a patch. Returns none if there are none left.
 fn take_patch(edit left: Block, index: Size) -> Patch? {
   claim if result is some(taken) {
@@ -104,14 +122,21 @@ fn take_patch(edit left: Block, index: Size) -> Patch? {
   first = try block.take_lowest(edit left)
   var positions = [first; slots]
   for slot in 1..slots { positions[slot] = block.take_lowest(edit left) else first }
-  Patch { index: u64(index), positions }
+
+  // This is far easier to see before the positions are packed.
+  prove every at: u32 {
+    block.is_set(old left, at)
+      == (block.is_set(left, at) or any slot in 0..slots { positions[slot] == at })
+  }
+
+  Patch { index: u64(index), packed: pack(positions) }
 }
 
 // Returns the input's nth patch. Its index may be outside the filter.
 pub fn read(input: [u8], n: Size) -> Patch {
   require (n + 1) * bytes <= input.size
 
-  Patch { index: input.load_le64(bytes * n), positions: unpack(input.load_le64(bytes * n + 8)) }
+  Patch { index: input.load_le64(bytes * n), packed: input.load_le64(bytes * n + 8) }
 }
 
 pub fn write_all(patches: [Patch], edit output: [u8]) {
@@ -120,7 +145,7 @@ pub fn write_all(patches: [Patch], edit output: [u8]) {
 
   for n, one in patches {
     output.store_le64(bytes * n, one.index)
-    output.store_le64(bytes * n + 8, pack(one.positions))
+    output.store_le64(bytes * n + 8, one.packed)
   }
 }
 

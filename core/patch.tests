@@ -19,6 +19,7 @@ test "patches have just the new bits, and there's one for each seven" (had: Bloc
   }
 
   expect patches.size == new_bits.ceil_div(7) and patches.all(one => one.index == 1)
+  expect count_between(earlier, later) == patches.size
 }
 
 test "there are no patches if more than the limit are needed" {
