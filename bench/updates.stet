@@ -124,6 +124,20 @@ fn check_halving() {
   check(quarter.size_in_bytes() == 6_894_400, "the copy's copy has another size")
 }
 
+// Checks the updates for a thousand labels between a filter's copies, halving once for each size.
+fn check_updates_between_copies(capacity: Size, sizes: [Size], max_size: Size) {
+  var later = Filter.new(capacity, 0.01)
+  add_singly(edit later, 1, 4_000_000)
+  var earlier = copy later
+  add_singly(edit later, 4_000_001, 4_001_000)
+  for size in sizes {
+    earlier = earlier.half_size_copy()
+    later = later.half_size_copy()
+    check(bloom.make_update(earlier, later).size == size, "the update has another size")
+    _ = check_update(earlier, later, max_size)
+  }
+}
+
 fn main() {
   check_merge()
   check_sizes_from_empty()
@@ -140,4 +154,8 @@ fn main() {
   _ = check_update(empty_filter(), office, 12_410_300)
   check_speed(earlier, office)
   check_halving()
+
+  // The first plan has an odd number of blocks, and the second an even one.
+  check_updates_between_copies(10_000_000, [23_328, 19_104], 16_048)
+  check_updates_between_copies(10_000_050, [15_904], 16_048)
 }
