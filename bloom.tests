@@ -631,3 +631,29 @@ test "a half-size copy counts the labels in a backlog" {
   expect reported(half, 1, 20) == 20
   expect half.to_bytes() == loaded.half_size_copy().to_bytes()
 }
+
+type FewProbes = Int where 1 <= it <= 7
+
+// In a small filter, labels share patches, so each is also tried alone.
+test "an update keeps to its promised size, however often the filters were halved" (
+  had: List<u16>,
+  added: List<u16>,
+  count: Blocks,
+  probes: FewProbes,
+) {
+  var earlier = Filter.of(Table.empty(count, probes))
+  for number in had { earlier.add(label(number)) }
+  expect_promised_sizes(earlier, added)
+  for number in added { expect_promised_sizes(earlier, [number]) }
+}
+
+fn expect_promised_sizes(original: Filter, added: [u16]) {
+  var earlier = copy original, later = copy original
+  for number in added { later.add(label(number)) }
+  loop {
+    expect make_update(earlier, later).size <= 48 + 16 * added.size
+    if later.size_in_bytes() == 64 { break }
+    earlier = earlier.half_size_copy()
+    later = later.half_size_copy()
+  }
+}
