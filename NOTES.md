@@ -16,12 +16,14 @@
 10. A refused merge or update changes nothing. An update that's cut short or damaged is always refused, and never as out of step.
 11. Filters that save as the same bytes have the same stamp, on every machine. Others have different ones, barring the chance that two 64-bit checksums agree.
 12. Merges, stamps, updates and half-size copies count a label from the moment that it's added. An update is applied in place, with no second copy of the filter.
-13. No update is more than 100 bytes longer than the saved filter. For ten million labels at 1%, it takes at most 100 bytes and 16 for each label added in between. There a stamp, a merge, and making or applying an update of a thousand labels each take under a tenth of a second.
+13. No update is more than 100 bytes longer than the saved filter. For ten million labels at 1%, it takes at most 100 bytes and 16 for each label added in between, unless the filters are half-size copies (rule 20). There a stamp, a merge, and making or applying an update of a thousand labels each take under a tenth of a second.
 14. Making a half-size copy never changes the original. Filters that save as the same bytes give copies that save as the same bytes.
 15. If an update can be made from one filter to another, one can be made between their half-size copies.
 16. Halving the 28 MB filter, for ten million labels at 0.01%, takes under a tenth of a second.
 17. A sorter or scanner that follows README.md never loses a label of its own, and rules out no parcel between a start or a refusal and catching up. Catching up always ends, whatever updates the office kept.
 18. Making a filter of up to 16 MB, or loading it in pieces, takes at most 1 MB more than its size. A scanner loads its copy and applies an update of a thousand labels within an enforced 16 MB. Such limits count reserved memory, and their 1 MB is 1,048,576 bytes.
+19. Making an update takes at most twice its size plus 1 MB beside the two filters, counted as in rule 18.
+20. With up to seven probes, an update between half-size copies takes at most 48 bytes and 32 for each label added to the original, however often it was halved. It's 16 for each if no halving was of an odd number of blocks.
 
 ## Other rules
 - A half-size copy is an ordinary filter with the same probes and half as many blocks, rounded up, and no capacity or target of its own. Counting from 0, its block n has the bits of the original's blocks 2n and 2n + 1, and of 2n - 1 too if the original has an odd number. A filter of one block is refused as too small.

@@ -258,7 +258,9 @@ At 0.01% the filter takes 28 MB. The day peaks at 29 MB with `save` and `load`, 
 - Making a filter of up to 16 MB, or loading it in pieces, takes at most 1 MB more than its size, reserved memory included. In a limit like these, 1 MB is 1,048,576 bytes.
 - A filter of over 16 MB reserves at least 33 MB of address space, which gets it huge pages on Linux. It may use up to 2 MB more memory than `bytes_needed` says.
 
-An update takes 48 bytes, and 16 for every seven new bits in a block, rounded up. That's at most 16 for each label if the filter has up to seven probes, as it does at 1%. If the filter's blocks would be shorter, it holds those instead, so it's never more than 24 bytes longer than the saved filter. Making one takes about twice its size in memory. bench/updates.stet times a filter for ten million labels at 1%:
+An update takes 48 bytes, and 16 for every seven new bits in a block, rounded up. That's at most 16 for each label if the filter has up to seven probes, as it does at 1%. Between such a filter's half-size copies, it's at most 32 for each label that was added to the original, however often it was halved, and still 16 if no halving was of an odd number of blocks. If the filter's blocks would be shorter, it holds those instead, so it's never more than 24 bytes longer than the saved filter.
+
+Beside the two filters, making an update takes at most twice its size plus 1 MB, reserved memory included. bench/updates.stet times a filter for ten million labels at 1%:
 
 | A stamp | A merge | Making an update of 1,000 labels | Applying it | Making one of 9 million | Applying it |
 |-|-|-|-|-|-|

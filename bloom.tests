@@ -648,11 +648,12 @@ test "an update keeps to its promised size, however often the filters were halve
 }
 
 fn expect_promised_sizes(original: Filter, added: [u16]) {
-  var earlier = copy original, later = copy original
+  var earlier = copy original, later = copy original, per_label = 16
   for number in added { later.add(label(number)) }
   loop {
-    expect make_update(earlier, later).size <= 48 + 16 * added.size
+    expect make_update(earlier, later).size <= 48 + per_label * added.size
     if later.size_in_bytes() == 64 { break }
+    if later.size_in_bytes() / 64 % 2 == 1 { per_label = 32 }
     earlier = earlier.half_size_copy()
     later = later.half_size_copy()
   }

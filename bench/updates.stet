@@ -156,6 +156,6 @@ fn main() {
   check_halving()
 
   // The first plan has an odd number of blocks, and the second an even one.
-  check_updates_between_copies(10_000_000, [23_328, 19_104], 16_048)
+  check_updates_between_copies(10_000_000, [23_328, 19_104], 32_048)
   check_updates_between_copies(10_000_050, [15_904], 16_048)
 }
