@@ -45,28 +45,51 @@ demo/main.stet is a longer example. Build it with `stet build demo/main.stet -o 
 
 The hash and the checksum have no secret. They won't stop someone who crafts labels to cause false alarms, or to make two filters' stamps agree, or who edits a saved filter or an update on purpose.
 
-## Keeping a sorter in step
-An office keeps a copy of the filter that it last sent, and sends an update from that to the one it has now. Other offices' filters can be merged into its own first.
+## Keeping sorters and scanners in step
+An office keeps a copy of the filter that it last sent, and sends an update from that to the one it has now. Other offices' filters can be merged into its own first. A handheld scanner does just as a sorter does, with a half-size copy of the filter, so `Sorter` below serves for both.
 
 ```stet
 import io
 import json
 import parcels/bloom { Filter }
 
-type Office {
-  filter: Filter,
+type Kind = sorter | scanner
+
+// What the office sends to all of its sorters, or to all of its scanners.
+type Feed {
   last_sent: Filter,
+  max_update_size: Size? = none,
   updates: Map<u64, List<u8>> = Map(),  // These are kept for catching up, by their start stamps.
   outbox: List<List<u8>> = [],  // These have yet to go out to everyone.
 }
 
-fn Office.new(filter: Filter) -> Office { Office { filter, last_sent: filter } }
+fn Feed.publish(edit self, latest: Filter) {
+  var update = bloom.make_update(@last_sent, latest)
+  if @max_update_size is some(limit) and update.size > limit {
+    // This has nothing new. Everyone refuses it, and loads the whole filter.
+    update = bloom.make_update(latest, latest)
+  }
 
-fn Office.publish(edit self) {
-  update = bloom.make_update(@last_sent, @filter)
   @updates[bloom.update_stamps(update).start] = update
   @outbox.push(update)
-  @last_sent = @filter
+  @last_sent = latest
+}
+
+type Office { filter: Filter, sorters: Feed, scanners: Feed }
+
+fn Office.new(filter: Filter) -> Office {
+  // An update has to fit in a scanner beside its copy.
+  scanners = Feed { last_sent: filter.half_size_copy(), max_update_size: 1 << 20 }
+  Office { filter, sorters: Feed { last_sent: filter }, scanners }
+}
+
+fn Office.feed(self, kind: Kind) -> edit Feed {
+  if kind is :sorter { @sorters } else { @scanners }
+}
+
+fn Office.publish(edit self) {
+  @sorters.publish(@filter)
+  @scanners.publish(@filter.half_size_copy())
 }
 
 // No update can drop a label, so this sends one with nothing new from the rebuilt filter. Everyone
@@ -76,14 +99,14 @@ fn Office.rebuild(edit self, rebuilt: Filter) {
   @publish()
 }
 
-type Sorter { folder: Path, own_labels: Set<Text>, filter: Filter?, is_behind: Bool }
+type Sorter { kind: Kind, folder: Path, own_labels: Set<Text>, filter: Filter?, is_behind: Bool }
 
 // A sorter starts out as behind, since it can't know what it missed while it was off. It can do
 // without its saved filter, but not without its own labels.
-fn Sorter.start(folder: Path) -> Sorter {
+fn Sorter.start(kind: Kind, folder: Path) -> Sorter {
   saved = io.read_text("{folder}/labels") catch io.Error { reason: :missing, .. } { "[]" }
   filter: Filter? = load("{folder}/filter") catch _ { none }
-  Sorter { folder, own_labels: json.decode<Set<Text>>(saved), filter, is_behind: true }
+  Sorter { kind, folder, own_labels: json.decode<Set<Text>>(saved), filter, is_behind: true }
 }
 
 fn load(path: Path) -> Filter {
@@ -130,27 +153,28 @@ fn Sorter.catch_up(edit self, edit office: Office) {
   // It hands in all of its labels each time, since a rebuild may have left some out.
   for label in @own_labels { office.filter.add(label) }
   office.publish()
-  @fetch_latest(office)
+  @fetch_latest(office.feed(@kind))
   @is_behind = false
 }
 
 // Asks for the update that starts at its stamp, and so on. Old updates may lead in a circle, so it
 // takes no more than the office has, and then settles for the whole filter.
-fn Sorter.fetch_latest(edit self, office: Office) {
-  latest = office.last_sent.stamp()
-  for _ in 0..=office.updates.size {
+fn Sorter.fetch_latest(edit self, feed: Feed) {
+  latest = feed.last_sent.stamp()
+  for _ in 0..=feed.updates.size {
     stamp = @filter?.stamp() else break
     if stamp == latest { return }
-    @receive(office.updates.get(stamp) else break)
+    @receive(feed.updates.get(stamp) else break)
   }
 
   // This stands for a download.
-  io.save_with("{@folder}/filter", write => office.last_sent.save(write))
+  io.save_with("{@folder}/filter", write => feed.last_sent.save(write))
+  @filter = none  // A scanner has no room for two.
   @filter = load("{@folder}/filter")
 }
 
 fn deliver(edit office: Office, edit sorter: Sorter) {
-  for update in office.outbox.take() { sorter.receive(update) }
+  for update in office.feed(sorter.kind).outbox.take() { sorter.receive(update) }
 }
 
 fn filter_of(labels: [Str]) -> Filter {
@@ -162,12 +186,12 @@ fn filter_of(labels: [Str]) -> Filter {
 fn main() {
   io.with_temp_folder(folder => {
     var office = Office.new(filter_of(["RR000000001GB"]))
-    var sorter = Sorter.start(folder)
+    var sorter = Sorter.start(:sorter, folder)
     sorter.catch_up(edit office)
 
     office.filter.add("RR000000002GB")
     office.publish()
-    office.outbox.clear()  // This update never arrives, so the next is out of step.
+    office.sorters.outbox.clear()  // This update never arrives, so the next is out of step.
     office.filter.add("RR000000003GB")
     office.publish()
     deliver(edit office, edit sorter)
@@ -176,7 +200,7 @@ fn main() {
     // It adds a label of its own, and restarts before it has caught up.
     sorter.add_own("RR000000004GB")
     sorter.save_filter()
-    sorter = Sorter.start(folder)
+    sorter = Sorter.start(:sorter, folder)
     Console.print("{sorter.must_ask_register("RR999999999GB")}")  // true
     sorter.catch_up(edit office)
     Console.print("{sorter.must_ask_register("RR999999999GB")}")  // false
@@ -194,15 +218,16 @@ fn main() {
 
 **After it starts, and after any refusal, a sorter or scanner has to ask the register about every parcel until it has caught up.** Its filter may lack redirections. It has caught up when its stamp is the office's latest. An answer of `:applied` or `:already_current` doesn't show that, since the update may have been an old one.
 
-- **A sorter keeps its own labels itself,** on its disk, until they expire. It hands them to the office as labels, whenever it catches up.
+- **A sorter keeps its own labels itself,** on its disk, until they expire. It hands them to the office as labels, whenever it catches up. A scanner has no other way, since its filter can't be merged into the office's.
 - **Catching up always ends,** whatever updates the office kept. If they don't lead to the latest stamp, or are refused, the sorter loads the whole filter.
 - **A rebuild** without expired redirections can't be sent as an update, so every sorter loads the whole filter.
+- **A scanner drops its filter before it loads another,** and asks about every parcel until a load succeeds.
 - A sorter only learns that it missed an update when another arrives. So in a quiet spell the office can publish one with nothing new, which takes 48 bytes.
 
 ## A half-size copy for a scanner
 A half-size copy is an ordinary filter, with the same saved form. It takes more labels, merges, has a stamp, and can be halved again. It gives more false alarms than the original, and has no planned capacity or target of its own, so its `current_false_alarm_rate()` tells the office whether it's good enough to send.
 
-**To keep the scanners current, the office makes updates between its half-size copies.** An update between the full-size filters is out of step for a scanner. After a refusal, a scanner does as a sorter does.
+**To keep the scanners current, the office makes updates between its half-size copies.** An update between the full-size filters is out of step for a scanner.
 
 ```stet
 import parcels/bloom { Filter }
@@ -211,18 +236,14 @@ fn main() {
   var office = Filter.new(capacity: 10_000_000, false_alarm_rate: 0.0001)
   office.add("RR000000001GB")
 
-  last_sent = office.half_size_copy()
-  if last_sent.current_false_alarm_rate() > 0.01 { Console.print("It's too full to send.") }
-  var scanner = Filter.from_bytes(last_sent.to_bytes())
-
-  office.add("RR000000002GB")
-  update = bloom.make_update(last_sent, office.half_size_copy())
-  _ = scanner.apply(update)
-  Console.print("{scanner.might_contain("RR000000002GB")}")  // true
+  half = office.half_size_copy()
+  if half.current_false_alarm_rate() > 0.01 { Console.print("It's too full to send.") }
+  Console.print("{half.size_in_bytes()}")  // 13788736
+  Console.print("{half.might_contain("RR000000001GB")}")  // true
 }
 ```
 
-A real scanner with 16 MB to spare has to use `Filter.load`. This filter's copy takes 13.8 MB, and a whole program that loads it peaks just under 16 MB, or at 29 MB with `from_bytes`. An update has to fit beside the filter too, so load the whole copy in place of a long one.
+Within an enforced 16 MB, a scanner can load that copy with `Filter.load`, and apply an update of a thousand labels. `from_bytes` needs room for the saved bytes too. An update has to fit beside the filter, so the office above has its scanners load the whole copy in place of one of over 1 MB. A scanner's own labels have to fit as well.
 
 **A filter with an odd number of blocks gives a fuller copy.** A block is 64 bytes. With an even number, each block of the copy has the bits of two neighbours. With an odd number that would miss labels, so it has those of the block before them too. These filters are planned for about ten million labels at 0.01%, and hold four million:
 

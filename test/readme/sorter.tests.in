@@ -1,6 +1,7 @@
 // Tests of README.md's office and sorter. test/readme.sh puts this file beside that example.
 
 import system { FakeDisk }
+import tasks
 
 with Fs, Disk, FileInfo, FileControl = FakeDisk.new()
 
@@ -15,43 +16,44 @@ fn holding(first: Int, last: Int) -> Filter {
 fn new_office() -> Office { Office.new(holding(1, 500)) }
 
 // Publishes, and returns just that update. Any others that were waiting to go out are lost.
-fn Office.next_update(edit self) -> List<u8> {
+fn Office.next_update(edit self, kind: Kind) -> List<u8> {
   @publish()
-  @outbox.take().last() else panic("nothing was published")
+  @feed(kind).outbox.take().last() else panic("nothing was published")
 }
 
 fn Office.rebuild_and_keep_updates(edit self, rebuilt: Filter) {
-  kept = @updates
+  kept = (@sorters.updates, @scanners.updates)
   @rebuild(rebuilt)
-  @updates = kept
+  @sorters.updates = kept.0
+  @scanners.updates = kept.1
 }
 
-fn caught_up_with(edit office: Office) -> Sorter {
-  var sorter = Sorter.start(".")
+fn caught_up_with(edit office: Office, kind: Kind) -> Sorter {
+  var sorter = Sorter.start(kind, ".")
   sorter.catch_up(edit office)
   sorter
 }
 
 fn Sorter.asks(self, number: Int) -> Bool { @must_ask_register(label(number)) }
 
-fn Sorter.restart(edit self) { self = Sorter.start(@folder) }
+fn Sorter.restart(edit self) { self = Sorter.start(@kind, @folder) }
 
 test "a sorter that gets every update stays caught up" {
   var office = new_office()
-  var sorter = caught_up_with(edit office)
+  var sorter = caught_up_with(edit office, each(Kind.all))
   office.filter.add(label(501))
-  sorter.receive(office.next_update())
-  sorter.receive(office.next_update())
+  sorter.receive(office.next_update(sorter.kind))
+  sorter.receive(office.next_update(sorter.kind))
   expect sorter.asks(1) and sorter.asks(501) and not sorter.asks(2000)
 }
 
 test "a sorter that restarts after a refusal asks about every parcel until it has caught up" {
   var office = new_office()
-  var sorter = caught_up_with(edit office)
+  var sorter = caught_up_with(edit office, each(Kind.all))
   office.filter.add(label(501))
-  _ = office.next_update()
+  _ = office.next_update(sorter.kind)
   office.filter.add(label(502))
-  sorter.receive(office.next_update())
+  sorter.receive(office.next_update(sorter.kind))
 
   sorter.restart()
   expect sorter.asks(501) and sorter.asks(2000)
@@ -65,11 +67,11 @@ test "a sorter that restarts after a refusal asks about every parcel until it ha
 
 test "a sorter keeps a label of its own, also over a restart, and the office gets it" {
   var office = new_office()
-  var sorter = caught_up_with(edit office)
+  var sorter = caught_up_with(edit office, each(Kind.all))
   sorter.add_own(label(999))
   if each(false, true) { sorter.restart() }
   office.filter.add(label(501))
-  sorter.receive(office.next_update())
+  sorter.receive(office.next_update(sorter.kind))
 
   expect sorter.is_behind
   sorter.catch_up(edit office)
@@ -79,7 +81,7 @@ test "a sorter keeps a label of its own, also over a restart, and the office get
 
 test "another sorter gets a label that was handed in, and stays caught up" {
   var office = new_office()
-  var other = caught_up_with(edit office), sorter = Sorter.start("/tmp")
+  var other = caught_up_with(edit office, each(Kind.all)), sorter = Sorter.start(each(Kind.all), "/tmp")
   sorter.add_own(label(999))
   sorter.catch_up(edit office)
   deliver(edit office, edit other)
@@ -88,7 +90,7 @@ test "another sorter gets a label that was handed in, and stays caught up" {
 
 test "a label of its own outlasts a rebuild, unless it has expired" {
   var office = new_office()
-  var sorter = caught_up_with(edit office)
+  var sorter = caught_up_with(edit office, each(Kind.all))
   sorter.add_own(label(999))
   sorter.catch_up(edit office)
   has_expired = each(false, true)
@@ -103,40 +105,85 @@ test "a label of its own outlasts a rebuild, unless it has expired" {
 
 test "a sorter catches up after a rebuild, even if the office kept an update with nothing new" {
   var office = new_office()
-  var sorter = caught_up_with(edit office)
-  sorter.receive(office.next_update())
+  var sorter = caught_up_with(edit office, each(Kind.all))
+  sorter.receive(office.next_update(sorter.kind))
   rebuilt = holding(2, 501)
   if each(false, true) { office.rebuild_and_keep_updates(rebuilt) } else { office.rebuild(rebuilt) }
   deliver(edit office, edit sorter)
   expect sorter.asks(501)
 
   sorter.catch_up(edit office)
-  expect sorter.filter?.stamp() == rebuilt.stamp()
+  expected = if sorter.kind is :scanner { rebuilt.half_size_copy() } else { rebuilt }
+  expect sorter.filter?.stamp() == expected.stamp()
   expect sorter.asks(501) and not sorter.asks(1)
 }
 
 test "a sorter starts with a damaged filter, but not with damaged labels" {
   var office = new_office()
   io.save("filter", "BBLM")
-  var sorter = Sorter.start(".")
-  sorter.receive(office.next_update())
+  var sorter = Sorter.start(each(Kind.all), ".")
+  sorter.receive(office.next_update(sorter.kind))
   expect sorter.asks(2000)
   sorter.catch_up(edit office)
   expect sorter.asks(1) and not sorter.asks(2000)
 
   io.save("labels", `["RR0`)
-  expect Sorter.start(".") fails _
+  expect Sorter.start(each(Kind.all), ".") fails _
 }
 
 test "a sorter that fails to catch up asks about every parcel" {
   var office = new_office()
-  var sorter = caught_up_with(edit office)
+  var sorter = caught_up_with(edit office, each(Kind.all))
   office.rebuild(holding(2, 501))
   Disk.failing_syncs = 1
   expect sorter.catch_up(edit office) fails _
   expect sorter.asks(501) and sorter.asks(2000)
   sorter.catch_up(edit office)
   expect sorter.asks(501) and not sorter.asks(2000)
+}
+
+test "a scanner hands in its label, and then has the copy of a filter that holds it" {
+  var office = new_office()
+  var scanner = caught_up_with(edit office, :scanner)
+  scanner.add_own(label(999))
+  office.filter.add(label(501))
+  scanner.catch_up(edit office)
+  scanner.save_filter()
+
+  var expected = holding(1, 501)
+  expected.add(label(999))
+  expect io.read("filter") == expected.half_size_copy().to_bytes()
+}
+
+test "a scanner whose load fails asks about every parcel until one succeeds" {
+  var office = new_office()
+  var scanner = caught_up_with(edit office, :scanner)
+  office.rebuild(holding(2, 501))
+  Disk.read_at_yielding.answer_next(:failed(:busy))
+  expect scanner.catch_up(edit office) fails _
+  deliver(edit office, edit scanner)
+  expect scanner.filter is none and scanner.asks(2000)
+  scanner.catch_up(edit office)
+  expect scanner.asks(501) and not scanner.asks(2000)
+}
+
+test "within 16 MB, a scanner starts, takes an update, and reloads in place of a long one" {
+  set_time_limit(120s)
+  var office = Office.new(Filter.new(10_000_000, 0.0001))
+  _ = caught_up_with(edit office, :scanner)
+  for number in 1..=1000 { office.filter.add(label(number)) }
+  short = office.next_update(:scanner)
+  for number in 3001..=50_000 { office.filter.add(label(number)) }
+  in_place_of_long = office.next_update(:scanner)
+  expect in_place_of_long.size == 48
+
+  tasks.isolated(limits: tasks.Limits { memory: 16 << 20 }, () => {
+    var scanner = Sorter.start(:scanner, ".")
+    scanner.receive(short)
+    expect scanner.filter?.stamp() == bloom.update_stamps(short).end
+    scanner.fetch_latest(office.scanners)
+    expect scanner.filter?.stamp() == office.scanners.last_sent.stamp()
+  })
 }
 
 // A rebuild that drops the newest label goes back to an earlier stamp, so kept updates can lead
@@ -163,11 +210,13 @@ fn would_refuse(sorter: Sorter, update: [u8]) -> Bool {
 }
 
 test "whatever happens, a sorter only rules out the parcels that it can be sure of" (
+  kind: Kind,
   steps: List<Step>,
 ) {
+  set_time_limit(120s)
   var office = new_office()
-  var sorter = caught_up_with(edit office)
-  var sent: List<List<u8>> = [office.next_update()]
+  var sorter = caught_up_with(edit office, kind)
+  var sent: List<List<u8>> = [office.next_update(sorter.kind)]
 
   // The office's labels go from `first` to `last`, and the sorter has been told of those up to
   // `told`.
@@ -183,21 +232,24 @@ test "whatever happens, a sorter only rules out the parcels that it can be sure 
         told = min(told, last)
         office.rebuild_and_keep_updates(holding(first, last))
       }
-      :spoil_kept_updates => for start in office.updates.keys() { office.updates[start] = [] }
+      :spoil_kept_updates => {
+        edit kept = office.feed(kind).updates
+        for start in kept.keys() { kept[start] = [] }
+      }
       :add_own => {
         sorter.add_own(label(9000 + own.size))
         own.push(9000 + own.size)
         is_unsure = true
       }
-      :lose => sent.push(office.next_update())
+      :lose => sent.push(office.next_update(sorter.kind))
       :send => {
-        update = office.next_update()
+        update = office.next_update(sorter.kind)
         if would_refuse(sorter, update) { is_unsure = true } else { told = last }
         sorter.receive(update)
         sent.push(update)
       }
       :send_cut => {
-        sorter.receive(office.next_update()[..47])
+        sorter.receive(office.next_update(sorter.kind)[..47])
         is_unsure = true
       }
       :send_again(n) => {
