@@ -60,7 +60,7 @@ type Feed {
   last_sent: Filter,
   max_update_size: Size? = none,
   updates: Map<u64, List<u8>> = Map(),  // These are kept for catching up, by their start stamps.
-  outbox: List<List<u8>> = [],  // These have yet to go out to everyone.
+  outbox: List<List<u8>> = [],          // These have yet to go out to everyone.
 }
 
 fn Feed.publish(edit self, latest: Filter) {
@@ -116,7 +116,9 @@ fn load(path: Path) -> Filter {
 
 // Saving now and then leaves less to catch up on after a restart.
 fn Sorter.save_filter(self) {
-  if @filter is some(filter) { io.save_with("{@folder}/filter", write => filter.save(write)) }
+  if @filter is some(filter) {
+    io.save_with("{@folder}/filter", write => filter.save(write))
+  }
 }
 
 fn Sorter.must_ask_register(self, label: Str) -> Bool {
@@ -210,7 +212,7 @@ fn main() {
     office.rebuild(filter_of(["RR000000002GB", "RR000000003GB"]))
     deliver(edit office, edit sorter)
     if sorter.is_behind { sorter.catch_up(edit office) }
-    Console.print("{sorter.must_ask_register("RR000000001GB")}")  // false
+    Console.print("{sorter.must_ask_register("RR000000001GB")}")     // false
     Console.print("{office.filter.might_contain("RR000000004GB")}")  // true
   })
 }

@@ -81,7 +81,8 @@ test "a sorter keeps a label of its own, also over a restart, and the office get
 
 test "another sorter gets a label that was handed in, and stays caught up" {
   var office = new_office()
-  var other = caught_up_with(edit office, each(Kind.all)), sorter = Sorter.start(each(Kind.all), "/tmp")
+  var other = caught_up_with(edit office, each(Kind.all))
+  var sorter = Sorter.start(each(Kind.all), "/tmp")
   sorter.add_own(label(999))
   sorter.catch_up(edit office)
   deliver(edit office, edit other)
