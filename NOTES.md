@@ -1,7 +1,7 @@
 # Notes
 
 ## Open questions
-- Is a fuller copy acceptable when a filter has an odd number of blocks? Folding those only in pairs, as the ticket says, would miss up to a quarter of the labels, and rule 1 outranks that. So each block of the copy also gets the block before its pair. The copy has the size asked for, but is as full as if it held half as many labels again, and a merge passes those spare bits on (rule 9). About half of all plans are odd. The 28 MB filter is even, but its copy is odd. The alternative is to refuse to halve an odd filter.
+None.
 
 ## Rules that must always hold
 1. A label that was added is always reported as possibly present, whatever is added after it, and by every half-size copy that's made afterward.

@@ -23,6 +23,8 @@ fn main() {
 }
 ```
 
+A filter that was saved earlier may be out of date, so a real sorter has to catch up before it trusts one, as in "Keeping sorters and scanners in step" below.
+
 demo/main.stet is a longer example. Build it with `stet build demo/main.stet -o tmp/demo`, and run `tmp/demo`.
 
 | Call | What it does |
@@ -43,7 +45,13 @@ demo/main.stet is a longer example. Build it with `stet build demo/main.stet -o 
 | `size_in_bytes()`, `probes` | The size that was chosen, and how many bits each label sets. |
 | `current_false_alarm_rate()` | The rate that the bits now set will give, which shows when a filter is overfull. |
 
-The hash and the checksum have no secret. They won't stop someone who crafts labels to cause false alarms, or to make two filters' stamps agree, or who edits a saved filter or an update on purpose.
+## Limits
+- **Labels and bytes have to come from people you trust.** The hash and the checksum have no secret. They won't stop someone who crafts labels to cause false alarms, or to make two filters' stamps agree, or who edits a saved filter or an update on purpose. A checksum can also miss accidental damage to several bytes.
+- **You have to check that a plan fits in memory,** with `bytes_needed`. One that doesn't fit stops the program.
+- **A read that comes up short means truncated.** `Filter.load` doesn't ask again, so a `read_at` that reads from a socket has to fill each piece itself.
+- **A small filter may be over its target.** Its size has a margin for bad luck, but one or two in a hundred still end up over. Among three million filters of up to 600 labels, the worst gave 5.3 times its target at 0.01%, 37 times at one in a million, and about 140 times at one in a billion. Those are no bound, so check `current_false_alarm_rate()`.
+
+The next two sections give the limits for scanners, and for halving an odd number of blocks.
 
 ## Keeping sorters and scanners in step
 An office keeps a copy of the filter that it last sent, and sends an update from that to the one it has now. Other offices' filters can be merged into its own first. A handheld scanner does just as a sorter does, with a half-size copy of the filter, so `Sorter` below serves for both.
@@ -247,7 +255,7 @@ fn main() {
 
 Within an enforced 16 MB, a scanner can load that copy with `Filter.load`, and apply an update of a thousand labels. `from_bytes` needs room for the saved bytes too. An update has to fit beside the filter, so the office above has its scanners load the whole copy in place of one of over 1 MB. A scanner's own labels have to fit as well.
 
-**A filter with an odd number of blocks gives a fuller copy.** A block is 64 bytes. With an even number, each block of the copy has the bits of two neighbours. With an odd number that would miss labels, so it has those of the block before them too. These filters are planned for about ten million labels at 0.01%, and hold four million:
+**A filter with an odd number of blocks gives a fuller copy, and isn't refused.** A block is 64 bytes. About half of all plans are odd, including the one for ten million labels at 1%. With an even number, each block of the copy has the bits of two neighbours. With an odd number that would miss labels, so it has those of the block before them too. These filters are planned for about ten million labels at 0.01%, and hold four million:
 
 | Blocks | The copy's false alarm rate | Halved again |
 |-|-|-|
@@ -277,8 +285,8 @@ bench/day.stet times a depot's day, with labels of 13 to 34 bytes mixed together
 At 0.01% the filter takes 28 MB. The day peaks at 29 MB with `save` and `load`, and at 59 MB with `to_bytes` and `from_bytes`.
 
 - Single queries in a loop overlap their waits for memory. One that can't, as when its label was only just written, took about 130 ns at 0.01%.
-- A single add doesn't wait for memory. A filter of 256 KB or more keeps its last 16 labels in a *backlog* while their blocks are fetched, and queries and saves count those too. Asking about one of them takes about twice as long.
-- Making a filter of up to 16 MB, or loading it in pieces, takes at most 1 MB more than its size, reserved memory included. In a limit like these, 1 MB is 1,048,576 bytes.
+- A single add doesn't wait for memory. A filter of 256 KB or more keeps its last 16 labels in a *backlog* while their blocks are fetched, and queries and saves count those too. Asking about one of them is slower, and has taken up to 220 ns.
+- Making a filter of up to 16 MB, or loading it in pieces, takes at most 1 MB more than its size, reserved memory included. In this page's limits on memory, 1 MB is 1,048,576 bytes. Such a filter may not get huge pages, and at 1% its queries then take nearly a tenth longer than the table says.
 - A filter of over 16 MB reserves at least 33 MB of address space, which gets it huge pages on Linux. It may use up to 2 MB more memory than `bytes_needed` says.
 
 An update takes 48 bytes, and 16 for every seven new bits in a block, rounded up. That's at most 16 for each label if the filter has up to seven probes, as it does at 1%. Between such a filter's half-size copies, it's at most 32 for each label that was added to the original, however often it was halved, and still 16 if no halving was of an odd number of blocks. If the filter's blocks would be shorter, it holds those instead, so it's never more than 24 bytes longer than the saved filter.
@@ -335,13 +343,15 @@ proved.stet has the rules that span several calls. The proofs stop here:
 - **Stet itself.** The proofs rely on the claims of its library, such as its CRC. That nothing is allocated is checked in this package's own native build, and not again in your program.
 
 ## What's only tested
-- **The false alarm rate.** A hash that spread labels badly, or a filter that was too small, would meet the proofs. The sizing is compared with a separate calculation, and the rate is measured at full size. It's a matter of chance, so about one small filter in a hundred may end up over its target. Among thousands of filters of up to 10,000 labels, the worst gave 3.8 times its target at 0.01%, 21 times at one in a million, and 26 times at one in a billion. `current_false_alarm_rate()`, which is also only tested, shows when one is.
+- **The false alarm rate.** A hash that spread labels badly, or a filter that was too small, would meet the proofs. The sizing is compared with a separate calculation, and the rate is measured at full size. It's a matter of chance, so a small filter may end up over its target (see Limits). `current_false_alarm_rate()`, which is also only tested, shows when one is.
 - **Which plans are refused.** A `Filter.new` that refused every plan would meet the proofs.
 - **Which reason is given for refusing a saved filter, or an update's bytes,** such as `:truncated` or `:damaged`. `Filter.load` is compared with `from_bytes` on cut and damaged input, which also checks that it asks for offsets in order.
 - **That a load takes memory for the bytes that come,** and not for a size that was only promised.
 - **That damage to several bytes changes the checksum.** The tests wipe and swap blocks. Random damage gets past a CRC-64 about once in 10^19 times.
 - **That different filters have different stamps.** Two may share one by that same chance, or because someone chose the labels to make them.
-- **That an update takes at most 16 bytes for each label** at 1%. test/updates.sh checks it at full size, along with the times for stamps, merges, updates and halving. It doesn't check updates between half-size copies, which can be longer (see REVIEWS.md).
+- **That an update takes at most 16 bytes for each label, or 32 between half-size copies.** That's checked on generated filters, after every halving. test/updates.sh checks it at full size, along with the times for stamps, merges, updates and halving.
+- **The limits on memory** for making or loading a filter of up to 16 MB, for a scanner, and for making an update. test/memory.sh runs those at full size under `tasks.Limits`, which counts what's reserved.
+- **This page's examples,** which test/readme.sh runs as they're written. It also takes the sorter and the scanner through generated runs of lost updates, rebuilds and power cuts, and checks that they keep their own labels, finish catching up, and rule out nothing while they're behind.
 - **That the copy of a filter with an even number of blocks is saved as if its labels had been added at that size.**
 - **That the hash, a label's bits and both formats stay the same,** so that a later build can read today's files and updates. They're compared with bytes that a separate program wrote.
-- **The speed,** by test/full_size.sh, which runs bench/main.stet. test/day.sh runs the day, and checks how many labels it reports, both in memory and through a real file. The figures for memory were measured by hand.
+- **The speed,** by test/full_size.sh, which runs bench/main.stet. test/day.sh runs the day, and checks how many labels it reports, both in memory and through a real file. The day's figures for memory were measured by hand.

@@ -347,7 +347,8 @@ pub fn Filter.save<E>(self, write: fn([u8]) fails E) fails E {
 // Loads a saved form of `size` bytes in pieces, and so takes half the memory that `from_bytes`
 // does. `read_at` has to fill a buffer with the bytes at an offset, and return how many it got.
 // Offsets are asked for in order, and a buffer that isn't filled means that the input was
-// truncated. An input that's really as long as `size` takes that much memory, even if it's damaged.
+// truncated, so read from a socket until it's full. An input that's really as long as `size` takes
+// that much memory, even if it's damaged.
 //
 //     file = io.open(path)
 //     filter = Filter.load(file.size(), (at, edit buffer) => file.read_at(at, edit buffer))
