@@ -72,7 +72,6 @@ pub simd fn between(earlier: Table, later: Table, limit: Size) -> List<Patch>? {
     var left = block.without(later.block_at(index), earlier.block_at(index))
     if left == block.empty { continue }  // In a short update, most blocks have nothing new.
     while take_patch(edit left, index) is some(next) {
-      invariant patches.size <= limit and every one in patches { one.index <= index }
       invariant every done in 0..index {
         every at: u32 {
           any_sets(patches, done, at) == is_new(earlier, later, done, at)

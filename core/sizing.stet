@@ -47,6 +47,7 @@ fn fewest_blocks(capacity: Size, target: F64, probes: Probes) -> BlockCount? {
   if rates.unlucky_rate(capacity, high) > target { return none }
 
   while low < high {
+    // The rates cover every size that's left to try.
     invariant highest_load(capacity, low) < rates.means.size
 
     middle = (low + high) / 2

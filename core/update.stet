@@ -186,6 +186,7 @@ pub fn Update.apply_to(self, edit bits: Table) -> Outcome fails UpdateError {
       bits.set_bits(index, saved.read_block(@body, index))
     }
     :patches => for n in 0..@body.size / patch.bytes {
+      // The table has gained just the bits of the patches so far.
       invariant bits.has_shape_of(old bits) and every i in 0..@block_count {
         every at: u32 {
           bits.is_set(i, at) == ((old bits).is_set(i, at) or patches_set(@body, n, i, at))
