@@ -658,3 +658,109 @@ fn expect_promised_sizes(original: Filter, added: [u16]) {
     later = later.half_size_copy()
   }
 }
+
+test "a label is any bytes, and is compared byte for byte" {
+  var filter = Filter.new(1000, 0.01)
+  added: List<List<u8>> = [label(1).into_bytes(), [], [255, 0]]
+  for one in added { filter.add(one) }
+  expect added.all(one => filter.might_contain(one))
+  expect filter.stamp() == 14513973570700113077
+  expect not filter.might_contain(each("rr000000001gb", "RR000000001GB ", "\0"))
+}
+
+test "adding labels again changes nothing, in any order or as a batch" {
+  var filter = holding(1, 500)
+  for number in reverse 1..=500 { filter.add(label(number)) }
+  filter.add_each(List.filled_by(500, i => Fingerprint.of(label(i + 1))))
+  expect filter.stamp() == 9001818108449682887
+  expect filter.to_bytes() == holding(1, 500).to_bytes()
+}
+
+test "a plan for no labels gives one block, which still takes a label" {
+  filter = holding(1, 1, capacity: 0)
+  expect filter.size_in_bytes() == 64 and filter.probes == 1
+  expect filter.might_contain(label(1)) and not filter.might_contain(label(2))
+  expect filter.to_bytes().size == 88 and filter.stamp() == 3583381048534331222
+}
+
+test "halving an odd number of blocks sets spare bits, which go along in a merge" {
+  empty = Filter.new(480, 0.01)
+  expect empty.size_in_bytes() == 11 * 64
+
+  var halved_first = empty.half_size_copy()
+  for number in 1..=100 { halved_first.add(label(number)) }
+  filled_first = holding(1, 100, capacity: 480).half_size_copy()
+  expect halved_first.stamp() == 17836602045926625256
+  expect filled_first.stamp() == 17418756456174955174
+
+  halved_first.merge(filled_first)
+  expect halved_first.stamp() == filled_first.stamp()
+}
+
+test "an odd filter's copy that's given labels itself is out of step with a fresh copy" {
+  var original = holding(1, 100, capacity: 480)
+  before = original.half_size_copy()
+  var half = copy before
+  for number in 101..=110 {
+    half.add(label(number))
+    original.add(label(number))
+  }
+
+  fresh = original.half_size_copy()
+  expect half.stamp() == 5453534395496673030 and fresh.stamp() == 6022857130571775780
+  expect reported(half, 1, 110) == 110 and reported(fresh, 1, 110) == 110
+  expect half.apply(make_update(before, fresh)) fails :out_of_step
+}
+
+// This is the known exception in README.md's limits. The labels were chosen to bring it about.
+test "an update between different filters whose stamps agree is taken as already current" {
+  empty = Filter.new(10_000, 0.01)
+  var later = copy empty, sorter = copy empty
+  for number in [2, 13, 20, 21, 25, 32, 33, 35, 39, 41, 42, 54, 56, 58, 61, 64] {
+    later.add(label(number))
+  }
+
+  for (first, last) in [(4, 8), (27, 30), (45, 52)] {
+    for number in first..=last { later.add(label(number)) }
+  }
+
+  expect reported(later, 1, 64) == 33
+  expect empty.stamp() == 15344058650208044236 and later.stamp() == empty.stamp()
+
+  sent = make_update(empty, later)
+  expect sent.size == 576
+  expect sorter.apply(sent) == :already_current
+  expect sorter == empty
+}
+
+test "an update that states a longer body is truncated, and a shorter one damaged" {
+  var input = update_between(500, 510), sorter = sorter_at(500)
+  expect input.size == 208 and input.load_le64(32) == 160
+
+  input.store_le64(32, 176)
+  expect update_stamps(input) fails :truncated
+  expect sorter.apply(input) fails :truncated
+
+  input.store_le64(32, 144)
+  expect update_stamps(input) fails :damaged
+  expect sorter.apply(input) fails :damaged
+}
+
+test "a saved filter that states more blocks is truncated, and fewer damaged" {
+  var input = holding(1, 500).to_bytes()
+  expect input.load_le64(8) == 22
+
+  input.store_le64(8, 23)
+  expect Filter.from_bytes(input) fails :truncated
+  expect load_as_if(input.size, input) fails :truncated
+
+  input.store_le64(8, 21)
+  expect Filter.from_bytes(input) fails :damaged
+  expect load_as_if(input.size, input) fails :damaged
+}
+
+test "an unlucky small filter shows that it's over its target" {
+  filter = full_filter(158, 0.0001, first: 325_481)
+  expect filter.size_in_bytes() == 512 and filter.probes == 11
+  expect (100.0 * filter.current_false_alarm_rate()).to_fixed(4) == "0.0527"
+}
