@@ -25,8 +25,6 @@ fn main() {
 
 A filter that was saved earlier may be out of date, so a real sorter has to catch up before it trusts one, as in "Keeping sorters and scanners in step" below.
 
-demo/main.stet is a longer example. Build it with `stet build demo/main.stet -o tmp/demo`, and run `tmp/demo`.
-
 | Call | What it does |
 |-|-|
 | `Filter.new(capacity, false_alarm_rate)` | Makes an empty filter. It fails with `:bad_rate` unless the rate is between 0 and 1, and with `:out_of_reach` if no filter could meet it. |
@@ -54,177 +52,9 @@ demo/main.stet is a longer example. Build it with `stet build demo/main.stet -o 
 The next two sections give the limits for scanners, and for halving an odd number of blocks.
 
 ## Keeping sorters and scanners in step
-An office keeps a copy of the filter that it last sent, and sends an update from that to the one it has now. Other offices' filters can be merged into its own first. A handheld scanner does just as a sorter does, with a half-size copy of the filter, so `Sorter` below serves for both.
+An office keeps a copy of the filter that it last sent, and sends an update from that to the one it has now. Other offices' filters can be merged into its own first. A handheld scanner does just as a sorter does, with a half-size copy of the filter, so one `Sorter` serves for both.
 
-```stet
-import io
-import json
-import parcels/bloom { Filter }
-
-type Kind = sorter | scanner
-
-// What the office sends to all of its sorters, or to all of its scanners.
-type Feed {
-  last_sent: Filter,
-  max_update_size: Size? = none,
-  updates: Map<u64, List<u8>> = Map(),  // These are kept for catching up, by their start stamps.
-  outbox: List<List<u8>> = [],          // These have yet to go out to everyone.
-}
-
-fn Feed.publish(edit self, latest: Filter) {
-  var update = bloom.make_update(@last_sent, latest)
-  if @max_update_size is some(limit) and update.size > limit {
-    // This has nothing new. Everyone refuses it, and loads the whole filter.
-    update = bloom.make_update(latest, latest)
-  }
-
-  @updates[bloom.update_stamps(update).start] = update
-  @outbox.push(update)
-  @last_sent = latest
-}
-
-type Office { filter: Filter, sorters: Feed, scanners: Feed }
-
-fn Office.new(filter: Filter) -> Office {
-  // An update has to fit in a scanner beside its copy.
-  scanners = Feed { last_sent: filter.half_size_copy(), max_update_size: 1 << 20 }
-  Office { filter, sorters: Feed { last_sent: filter }, scanners }
-}
-
-fn Office.feed(self, kind: Kind) -> edit Feed {
-  if kind is :sorter { @sorters } else { @scanners }
-}
-
-fn Office.publish(edit self) {
-  @sorters.publish(@filter)
-  @scanners.publish(@filter.half_size_copy())
-}
-
-// No update can drop a label, so this sends one with nothing new from the rebuilt filter. Everyone
-// refuses that, and catches up.
-fn Office.rebuild(edit self, rebuilt: Filter) {
-  self = Office.new(rebuilt)
-  @publish()
-}
-
-type Sorter { kind: Kind, folder: Path, own_labels: Set<Text>, filter: Filter?, is_behind: Bool }
-
-// A sorter starts out as behind, since it can't know what it missed while it was off. It can do
-// without its saved filter, but not without its own labels.
-fn Sorter.start(kind: Kind, folder: Path) -> Sorter {
-  saved = io.read_text("{folder}/labels") catch io.Error { reason: :missing, .. } { "[]" }
-  filter: Filter? = load("{folder}/filter") catch _ { none }
-  Sorter { kind, folder, own_labels: json.decode<Set<Text>>(saved), filter, is_behind: true }
-}
-
-fn load(path: Path) -> Filter {
-  file = io.open(path)
-  Filter.load(file.size(), (at, edit buffer) => file.read_at(at, edit buffer))
-}
-
-// Saving now and then leaves less to catch up on after a restart.
-fn Sorter.save_filter(self) {
-  if @filter is some(filter) {
-    io.save_with("{@folder}/filter", write => filter.save(write))
-  }
-}
-
-fn Sorter.must_ask_register(self, label: Str) -> Bool {
-  filter = @filter else return true
-  @is_behind or filter.might_contain(label) or @own_labels.has(label)
-}
-
-// Its own labels stay out of the filter, which a load replaces. It's behind until the office has
-// them.
-fn Sorter.add_own(edit self, label: Str) {
-  @own_labels.add(label)
-  @is_behind = true
-  io.save("{@folder}/labels", json.encode(@own_labels))
-}
-
-// Call this only when the redirection has expired.
-fn Sorter.expire_own(edit self, label: Str) {
-  @own_labels.swap_remove(label)
-  io.save("{@folder}/labels", json.encode(@own_labels))
-}
-
-fn Sorter.receive(edit self, update: [u8]) {
-  edit filter = @filter else return
-  _ = filter.apply(update) catch e {
-    Log.line("an update was refused: {e}")
-    @is_behind = true
-  }
-}
-
-// Call this whenever the sorter is behind. If anything here fails, it still is.
-fn Sorter.catch_up(edit self, edit office: Office) {
-  @is_behind = true
-
-  // It hands in all of its labels each time, since a rebuild may have left some out.
-  for label in @own_labels { office.filter.add(label) }
-  office.publish()
-  @fetch_latest(office.feed(@kind))
-  @is_behind = false
-}
-
-// Asks for the update that starts at its stamp, and so on. Old updates may lead in a circle, so it
-// takes no more than the office has, and then settles for the whole filter.
-fn Sorter.fetch_latest(edit self, feed: Feed) {
-  latest = feed.last_sent.stamp()
-  for _ in 0..=feed.updates.size {
-    stamp = @filter?.stamp() else break
-    if stamp == latest { return }
-    @receive(feed.updates.get(stamp) else break)
-  }
-
-  // This stands for a download.
-  io.save_with("{@folder}/filter", write => feed.last_sent.save(write))
-  @filter = none  // A scanner has no room for two.
-  @filter = load("{@folder}/filter")
-}
-
-fn deliver(edit office: Office, edit sorter: Sorter) {
-  for update in office.feed(sorter.kind).outbox.take() { sorter.receive(update) }
-}
-
-fn filter_of(labels: [Str]) -> Filter {
-  var filter = Filter.new(capacity: 1_000_000, false_alarm_rate: 0.01)
-  for label in labels { filter.add(label) }
-  filter
-}
-
-fn main() {
-  io.with_temp_folder(folder => {
-    var office = Office.new(filter_of(["RR000000001GB"]))
-    var sorter = Sorter.start(:sorter, folder)
-    sorter.catch_up(edit office)
-
-    office.filter.add("RR000000002GB")
-    office.publish()
-    office.sorters.outbox.clear()  // This update never arrives, so the next is out of step.
-    office.filter.add("RR000000003GB")
-    office.publish()
-    deliver(edit office, edit sorter)
-    Console.print("{sorter.must_ask_register("RR999999999GB")}")  // true
-
-    // It adds a label of its own, and restarts before it has caught up.
-    sorter.add_own("RR000000004GB")
-    sorter.save_filter()
-    sorter = Sorter.start(:sorter, folder)
-    Console.print("{sorter.must_ask_register("RR999999999GB")}")  // true
-    sorter.catch_up(edit office)
-    Console.print("{sorter.must_ask_register("RR999999999GB")}")  // false
-    Console.print("{sorter.must_ask_register("RR000000002GB")}")  // true
-
-    // The first redirection expires.
-    office.rebuild(filter_of(["RR000000002GB", "RR000000003GB"]))
-    deliver(edit office, edit sorter)
-    if sorter.is_behind { sorter.catch_up(edit office) }
-    Console.print("{sorter.must_ask_register("RR000000001GB")}")     // false
-    Console.print("{office.filter.might_contain("RR000000004GB")}")  // true
-  })
-}
-```
+Copy demo/office.stet and demo/sorter.stet, and change their `import bloom` to `import parcels/bloom`. `stet run demo/main.stet` takes them through a lost update, a restart and a rebuild.
 
 **After it starts, and after any refusal, a sorter or scanner has to ask the register about every parcel until it has caught up.** Its filter may lack redirections. It has caught up when its stamp is the office's latest. An answer of `:applied` or `:already_current` doesn't show that, since the update may have been an old one.
 
@@ -253,7 +83,7 @@ fn main() {
 }
 ```
 
-Within an enforced 16 MB, a scanner can load that copy with `Filter.load`, and apply an update of a thousand labels. `from_bytes` needs room for the saved bytes too. An update has to fit beside the filter, so the office above has its scanners load the whole copy in place of one of over 1 MB. A scanner's own labels have to fit as well.
+Within an enforced 16 MB, a scanner can load that copy with `Filter.load`, and apply an update of a thousand labels. `from_bytes` needs room for the saved bytes too. An update has to fit beside the filter, so the demo's office has its scanners load the whole copy in place of one of over 1 MB. A scanner's own labels have to fit as well.
 
 **A filter with an odd number of blocks gives a fuller copy, and isn't refused.** A block is 64 bytes. About half of all plans are odd, including the one for ten million labels at 1%. With an even number, each block of the copy has the bits of two neighbours. With an odd number that would miss labels, so it has those of the block before them too. These filters are planned for about ten million labels at 0.01%, and hold four million:
 
@@ -351,7 +181,7 @@ proved.stet has the rules that span several calls. The proofs stop here:
 - **That different filters have different stamps.** Two may share one by that same chance, or because someone chose the labels to make them.
 - **That an update takes at most 16 bytes for each label, or 32 between half-size copies.** That's checked on generated filters, after every halving. test/updates.sh checks it at full size, along with the times for stamps, merges, updates and halving.
 - **The limits on memory** for making or loading a filter of up to 16 MB, for a scanner, and for making an update. test/memory.sh runs those at full size under `tasks.Limits`, which counts what's reserved.
-- **This page's examples,** which test/readme.sh runs as they're written. It also takes the sorter and the scanner through generated runs of lost updates, rebuilds and power cuts, and checks that they keep their own labels, finish catching up, and rule out nothing while they're behind.
+- **This page's examples,** which test/readme.sh runs as they're written. demo/sorter.tests takes the sorter and the scanner through generated runs of lost updates, rebuilds and power cuts, and checks that they keep their own labels, finish catching up, and rule out nothing while they're behind.
 - **That the copy of a filter with an even number of blocks is saved as if its labels had been added at that size.**
 - **That the hash, a label's bits and both formats stay the same,** so that a later build can read today's files and updates. They're compared with bytes that a separate program wrote.
 - **The speed,** by test/full_size.sh, which runs bench/main.stet. test/day.sh runs the day, and checks how many labels it reports, both in memory and through a real file. The day's figures for memory were measured by hand.

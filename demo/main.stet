@@ -1,49 +1,45 @@
-// A day at the depot. The office builds a filter from the redirection register and saves it, and
-// the sorter loads it, so that it only has to ask the register about a few of its parcels.
+// Takes the office and a sorter through a lost update, a restart and a rebuild. Run it with
+// `stet run demo/main.stet`.
 
 import bloom { Filter }
+import io
+import ./office { Office }
+import ./sorter { Sorter, deliver }
 
-// This stands for the real register, which is slow to ask. It maps a label to its new address.
-type Register = Map<Text, Text>
-
-data Tally { parcels: Int = 0, asked: Int = 0, redirected: Int = 0 }
-
-fn label(number: Int) -> Text { "RR{number.zero_pad(9)}GB" }
-
-// Returns the bytes to send to the sorter, or to write with `io.save`.
-fn publish(register: Register) -> List<u8> {
-  var filter = Filter.new(capacity: register.size, false_alarm_rate: 0.01)
-  for redirected, _ in register { filter.add(redirected) }
-  filter.to_bytes()
-}
-
-fn sort_parcels(belt: [Text], filter: Filter, register: Register) -> Tally {
-  var tally = Tally {}
-  for parcel in belt {
-    tally.parcels += 1
-    if not filter.might_contain(parcel) { continue }
-
-    // This may be a false alarm, so the register has the last word.
-    tally.asked += 1
-    if register.has(parcel) { tally.redirected += 1 }
-  }
-
-  tally
+fn filter_of(labels: [Str]) -> Filter {
+  var filter = Filter.new(capacity: 1_000_000, false_alarm_rate: 0.01)
+  for label in labels { filter.add(label) }
+  filter
 }
 
 fn main() {
-  var register = Register()
-  for n in 0..2000 { register[label(n * 500)] = "{n + 1} New Street" }
-  saved = publish(register)
-  Console.print("{register.size} redirections were saved in {saved.size} bytes.")
+  io.with_temp_folder(folder => {
+    var office = Office.new(filter_of(["RR000000001GB"]))
+    var sorter = Sorter.start(:sorter, folder)
+    sorter.catch_up(edit office)
 
-  // If this fails, ask the register about every parcel. An empty filter would miss them all.
-  filter = Filter.from_bytes(saved)
-  tally = sort_parcels(List.filled_by(100_000, label), filter, register)
-  Console.print("Of {tally.parcels} parcels, the register was asked about {tally.asked}.")
-  Console.print("{tally.redirected} of those had been redirected.")
+    office.filter.add("RR000000002GB")
+    office.publish()
+    office.sorters.outbox.clear()  // This update never arrives, so the next is out of step.
+    office.filter.add("RR000000003GB")
+    office.publish()
+    deliver(edit office, edit sorter)
+    Console.print("{sorter.must_ask_register("RR999999999GB")}")  // true
 
-  _ = Filter.from_bytes(saved[..saved.size / 2]) catch e {
-    Console.print("Half of the file was refused: {e}.")
-  }
+    // It adds a label of its own, and restarts before it has caught up.
+    sorter.add_own("RR000000004GB")
+    sorter.save_filter()
+    sorter = Sorter.start(:sorter, folder)
+    Console.print("{sorter.must_ask_register("RR999999999GB")}")  // true
+    sorter.catch_up(edit office)
+    Console.print("{sorter.must_ask_register("RR999999999GB")}")  // false
+    Console.print("{sorter.must_ask_register("RR000000002GB")}")  // true
+
+    // The first redirection expires.
+    office.rebuild(filter_of(["RR000000002GB", "RR000000003GB"]))
+    deliver(edit office, edit sorter)
+    if sorter.is_behind { sorter.catch_up(edit office) }
+    Console.print("{sorter.must_ask_register("RR000000001GB")}")     // false
+    Console.print("{office.filter.might_contain("RR000000004GB")}")  // true
+  })
 }

@@ -1,7 +1,6 @@
 #!/bin/sh
-# Runs README.md's examples as they're written, in a project that adds this package as a user would.
-# Each has to print what the comments on its prints say. The office and the sorter then get the
-# tests in test/readme/.
+# Runs README.md's examples as they're written, and the demo that it says to copy, in a project that
+# adds this package as a user would. Each has to print what the comments on its prints say.
 set -e
 package=$PWD
 project=$(mktemp -d)
@@ -13,12 +12,12 @@ stet add "$package" parcels/bloom
 awk '/^```/ { file = /^```stet/ ? "example_" ++count ".stet" : ""; next }
      file { print > file }' "$package/README.md"
 
-for example in example_*.stet; do
+for file in main.stet office.stet sorter.stet; do
+  sed 's|^import bloom|import parcels/bloom|' "$package/demo/$file" > "$file"
+done
+
+for example in example_*.stet main.stet; do
   sed -n 's|.*Console\.print(.*  // ||p' "$example" > expected
   stet run "$example" > printed
   diff expected printed
 done
-
-sorter=$(grep -l '^type Sorter' example_*.stet)
-cp "$package/test/readme/sorter.tests.in" "${sorter%.stet}.tests"
-stet test --thorough "$sorter"

@@ -1,5 +1,3 @@
-// Tests of README.md's office and sorter. test/readme.sh puts this file beside that example.
-
 import system { FakeDisk }
 import tasks
 
@@ -37,6 +35,17 @@ fn caught_up_with(edit office: Office, kind: Kind) -> Sorter {
 fn Sorter.asks(self, number: Int) -> Bool { @must_ask_register(label(number)) }
 
 fn Sorter.restart(edit self) { self = Sorter.start(@kind, @folder) }
+
+test "the sorter finds every redirected parcel, and asks about few others" {
+  redirected = List.filled_by(100, n => n * 50)
+  var office = Office.new(Filter.new(redirected.size, 0.01))
+  for number in redirected { office.filter.add(label(number)) }
+  sorter = caught_up_with(edit office, :sorter)
+
+  asked = List.filled_by(5000, number => number).filter(number => sorter.asks(number))
+  expect redirected.all(number => asked.has(number))
+  expect asked.size <= 100 + 5000 / 100
+}
 
 test "a sorter that gets every update stays caught up" {
   var office = new_office()
@@ -168,7 +177,7 @@ test "a scanner whose load fails asks about every parcel until one succeeds" {
   expect scanner.asks(501) and not scanner.asks(2000)
 }
 
-test "within 16 MB, a scanner starts, takes an update, and reloads in place of a long one" {
+test "within 16 MiB, a scanner starts, takes an update, and reloads in place of a long one" {
   set_time_limit(120s)
   var office = Office.new(Filter.new(10_000_000, 0.0001))
   _ = caught_up_with(edit office, :scanner)
