@@ -3,15 +3,7 @@ import crc
 import io
 import system { FakeDisk }
 import tasks
-
-fn label(number: Int) -> Text { "RR{number.zero_pad(9)}GB" }
-
-// Returns a filter that's at its capacity, with the labels from `first` on.
-fn full_filter(capacity: Size, rate: F64, first: Int = 0) -> Filter {
-  var filter = Filter.new(capacity, rate)
-  for number in first..first + capacity { filter.add(label(number)) }
-  filter
-}
+import ./tests/helpers { add_labels, backlog_capacity, batch_of, holding, label, reported }
 
 type Digits = Int where 1 <= it <= 9
 
@@ -32,18 +24,16 @@ test "an empty filter rules out everything" (any_label: List<u8>) {
 }
 
 test "an overfull filter misses nothing, and shows that it's overfull" {
-  var filter = Filter.new(500, 0.01)
-  for number in 0..2000 { filter.add(label(number)) }
-  for number in 0..2000 { expect filter.might_contain(label(number)) }
+  filter = holding(0, 1999, capacity: 500)
+  expect reported(filter, 0, 1999) == 2000
   expect filter.current_false_alarm_rate() > 0.3
 }
 
 test "a full filter's false alarms are near the target, and as common as it says" {
   set_time_limit(120s)
   rate = each(0.9, 0.3, 0.03, 0.003)
-  filter = full_filter(20_000, rate)
-  var alarms = 0
-  for number in 20_000..120_000 { alarms += Int(filter.might_contain(label(number))) }
+  filter = holding(0, 19_999, capacity: 20_000, rate: rate)
+  alarms = reported(filter, 20_000, 119_999)
 
   // The count may stray by four standard deviations. A rate far below the target would waste room.
   expected = filter.current_false_alarm_rate() * 100_000.0
@@ -55,8 +45,8 @@ test "a full filter's false alarms are near the target, and as common as it says
 test "small filters are seldom over the target" {
   set_time_limit(120s)
   (capacity, rate) = each((10, 0.1), (45, 0.01), (300, 0.01), (300, 0.0001))
-  rates =
-    List.filled_by(100, i => full_filter(capacity, rate, i * capacity).current_false_alarm_rate())
+  filters = List.filled_by(100, i => holding(i * capacity, (i + 1) * capacity - 1, capacity, rate))
+  rates = filters.map(filter => filter.current_false_alarm_rate())
   expect rates.count(actual => actual > rate) <= 5
   expect rates.all(actual => actual <= 2.0 * rate)
 }
@@ -77,8 +67,8 @@ test "a batch does what its labels would do one at a time" {
   size = each(0, 1, lookahead - 1, lookahead, lookahead + 1, 300)
   rate = each(0.2, 1e-6)
   var filter = Filter.new(size, rate)
-  filter.add_each(List.filled_by(size, number => Fingerprint.of(label(number))))
-  expect filter == full_filter(size, rate)
+  filter.add_each(batch_of(0, size - 1))
+  expect filter == holding(0, size - 1, size, rate)
 
   // Half of these were added. The answers start out stale, as in a buffer that's reused.
   asked = List.filled_by(size, i => label(2 * i))
@@ -120,13 +110,13 @@ test "version 1 of the saved form never changes" {
 }
 
 test "a saved filter that's cut short anywhere, or has more after it, is refused" {
-  whole = full_filter(100, 0.01).to_bytes()
+  whole = holding(0, 99, capacity: 100).to_bytes()
   for size in 0..whole.size { expect Filter.from_bytes(whole[..size]) fails :truncated }
   expect Filter.from_bytes(whole + [u8(0)]) fails :damaged
 }
 
 test "a saved filter with any bit flipped is refused" {
-  whole = full_filter(100, 0.01).to_bytes()
+  whole = holding(0, 99, capacity: 100).to_bytes()
   for bit in 0..8 * whole.size {
     var flipped = copy whole
     flipped[bit / 8] ^= u8(1) << (bit % 8)
@@ -135,7 +125,7 @@ test "a saved filter with any bit flipped is refused" {
 }
 
 test "a saved filter with a block wiped, or two swapped, is refused" {
-  whole = full_filter(100, 0.01).to_bytes()
+  whole = holding(0, 99, capacity: 100).to_bytes()
   expect Filter.from_bytes(concat([whole[..16], [u8(0); 64], whole[80..]])) fails :damaged
   expect Filter.from_bytes(concat([
     whole[..16],
@@ -169,7 +159,7 @@ test "an impossible header is refused, even with the right checksum" {
 test "a large filter is the same, and is saved the same, however its labels were added" {
   labels = List.filled_by(each(1, 100), label)
   fingerprints = labels.map(one => Fingerprint.of(one))
-  var singly = Filter.new(250_000, 0.01), batched = Filter.new(250_000, 0.01)
+  var singly = Filter.new(backlog_capacity, 0.01), batched = Filter.new(backlog_capacity, 0.01)
   for one in labels { singly.add(one) }
   batched.add_each(fingerprints)
   expect singly != batched
@@ -183,8 +173,7 @@ test "a large filter is the same, and is saved the same, however its labels were
 
 // The one that was saved has a backlog, and the one that was loaded starts without.
 test "a large filter and its loaded copy are still saved alike after more labels" {
-  var original = Filter.new(250_000, 0.01)
-  for number in 0..20 { original.add(label(number)) }
+  var original = holding(0, 19, backlog_capacity)
   var loaded = Filter.from_bytes(original.to_bytes())
   for number in 20..20 + each(1, 15, 16, 17) {
     original.add(label(number))
@@ -196,8 +185,7 @@ test "a large filter and its loaded copy are still saved alike after more labels
 
 test "a filter is saved to a file and loaded in pieces"
     with Fs, Disk, FileInfo, FileControl = FakeDisk.new() {
-  var filter = Filter.new(250_000, 0.01)
-  for number in 0..100 { filter.add(label(number)) }
+  filter = holding(0, 99, backlog_capacity)
   io.save_with("filter", write => filter.save(write))
   expect io.read("filter") == filter.to_bytes()
 
@@ -220,7 +208,7 @@ test "a short input that's said to be larger than memory is refused as truncated
 }
 
 // Checks that both loads refuse an input whose header promises more blocks than it has, in no more
-// memory than 40 MB and four times its bytes. Running out of memory breaks no claim, so the proofs
+// memory than 40 MiB and four times its bytes. Running out of memory breaks no claim, so the proofs
 // can't show this.
 fn expect_cheap_refusal(promised: Size, real_count: Size) {
   input = forged(1, 5, u64(promised), real_count)
@@ -247,18 +235,16 @@ test "a long start doesn't make a load trust the rest of a promise" {
 
 test "a filter too large to be taken on trust still loads, with no second copy" {
   set_time_limit(120s)
-  var filter = Filter.new(60_000_000, 0.01)
-  for number in 0..1000 { filter.add(label(number)) }
-  whole = filter.to_bytes()
+  whole = holding(0, 999, capacity: 60_000_000).to_bytes()
   expect whole.size > 64 << 20
 
   tasks.isolated(limits: tasks.Limits { memory: whole.size + (2 << 20) }, () => {
     loaded = load_as_if(whole.size, whole)
-    for number in 0..1000 { expect loaded.might_contain(label(number)) }
+    expect reported(loaded, 0, 999) == 1000
   })
 }
 
-test "a filter of 8.4 MB is made under a limit of 10 MB" {
+test "a filter of just over 8 MiB is made under a limit of 10 MiB" {
   expect bytes_needed(6_800_000, 0.01) == 8_440_768
   tasks.isolated(limits: tasks.Limits { memory: 10 << 20 }, () => {
     expect Filter.new(6_800_000, 0.01).size_in_bytes() == 8_440_768
@@ -270,14 +256,6 @@ type Unplugged {}
 test "a failure to write or read reaches the caller" {
   expect Filter.new(10, 0.01).save(_ => fail Unplugged {}) fails Unplugged {}
   expect Filter.load(88, (_, edit _buffer) => fail Unplugged {}) fails Unplugged {}
-}
-
-// Returns a filter with the labels from `first` to `last`, added singly. With this plan, the
-// ticket's A, B and C hold the labels from 1 to 500, 510 and 520.
-fn holding(first: Int, last: Int, capacity: Size = 1000) -> Filter {
-  var filter = Filter.new(capacity, 0.01)
-  for number in first..=last { filter.add(label(number)) }
-  filter
 }
 
 test "filters that match merge in either direction, whatever was planned" {
@@ -315,13 +293,13 @@ test "a merge is like adding both filters' labels, even past the capacity" (
 
 // Returns pairs that differ in their size, or only in their probes, each both ways round.
 fn mismatched_pairs() -> List<(Filter, Filter)> {
-  a = holding(1, 500)
+  smaller = holding(1, 500)
   larger = Filter.new(2000, 0.01)
-  loose = full_filter(1, 0.01)
-  strict = full_filter(1, 1e-6)
+  loose = holding(0, 0, capacity: 1)
+  strict = holding(0, 0, capacity: 1, rate: 1e-6)
   expect loose.size_in_bytes() == 64 and loose.probes == 1
   expect strict.size_in_bytes() == 64 and strict.probes == 3
-  [(a, larger), (larger, a), (loose, strict), (strict, loose)]
+  [(smaller, larger), (larger, smaller), (loose, strict), (strict, loose)]
 }
 
 test "filters that don't match aren't merged" {
@@ -332,15 +310,15 @@ test "filters that don't match aren't merged" {
 }
 
 test "a merge counts the labels that are still in either backlog" {
-  var receiver = holding(1, 5, capacity: 250_000), batched = Filter.new(250_000, 0.01)
-  receiver.merge(holding(6, 10, capacity: 250_000))
-  batched.add_each(List.filled_by(10, i => Fingerprint.of(label(i + 1))))
+  var receiver = holding(1, 5, backlog_capacity), batched = Filter.new(backlog_capacity, 0.01)
+  receiver.merge(holding(6, 10, backlog_capacity))
+  batched.add_each(batch_of(1, 10))
   for number in 1..=10 { expect receiver.might_contain(label(number)) }
   expect receiver.to_bytes() == batched.to_bytes()
 }
 
 test "a stamp is the same after loading, and counts the labels in a backlog" {
-  filter = holding(1, 500, capacity: each(1000, 250_000))
+  filter = holding(1, 500, capacity: each(1000, backlog_capacity))
   expect Filter.from_bytes(filter.to_bytes()).stamp() == filter.stamp()
 }
 
@@ -374,8 +352,8 @@ test "no update is made that would lose a label" {
 
   // The lost label is only in the earlier filter's backlog.
   expect make_update(
-    holding(1, 2, capacity: 250_000),
-    holding(1, 1, capacity: 250_000),
+    holding(1, 2, backlog_capacity),
+    holding(1, 1, backlog_capacity),
   ) fails :loses_labels
 }
 
@@ -422,8 +400,8 @@ test "a sorter applies an update once, and is then current" {
   expect sorter.stamp() == holding(1, 500).stamp()
   for number in 501..=520 { expect not sorter.might_contain(label(number)) }
 
-  ab = update_between(500, 510)
-  expect sorter.apply(ab) == :applied
+  sent = update_between(500, 510)
+  expect sorter.apply(sent) == :applied
   for number in 1..=520 {
     expect sorter.might_contain(label(number)) == (number <= 510)
   }
@@ -431,7 +409,7 @@ test "a sorter applies an update once, and is then current" {
   expect sorter.to_bytes() == holding(1, 510).to_bytes()
 
   sorter = Filter.from_bytes(sorter.to_bytes())
-  expect sorter.apply(ab) == :already_current
+  expect sorter.apply(sent) == :already_current
   expect sorter == sorter_at(510)
 }
 
@@ -457,21 +435,21 @@ test "an update with nothing new tells a sorter whether it's current" {
   var current = sorter_at(520), behind = sorter_at(510)
   expect current.apply(update_between(520, 520)) == :already_current
   expect behind.apply(update_between(520, 520)) fails :out_of_step
-  expect update_between(520, 520).size <= 100
+  expect update_between(520, 520).size == 48
 }
 
 // In the larger filter, the sorter's own label is still in the backlog.
 test "a sorter that added a label is out of step, unless it had that label already" {
-  capacity = each(1000, 250_000)
-  ab = make_update(holding(1, 500, capacity), holding(1, 510, capacity))
+  capacity = each(1000, backlog_capacity)
+  sent = make_update(holding(1, 500, capacity), holding(1, 510, capacity))
   var sorter = sorter_at(500, capacity)
   sorter.add(label(999))
-  expect sorter.apply(ab) fails :out_of_step
+  expect sorter.apply(sent) fails :out_of_step
   expect sorter.might_contain(label(999))
 
   sorter = sorter_at(500, capacity)
   sorter.add(label(7))
-  expect sorter.apply(ab) == :applied
+  expect sorter.apply(sent) == :applied
   expect sorter.to_bytes() == holding(1, 510, capacity).to_bytes()
 }
 
@@ -516,47 +494,40 @@ test "the earlier filter always becomes the later one" (
   has_news = sorter.to_bytes() != office.to_bytes()
   expect sorter.apply(sent) == if has_news { :applied } else { :already_current }
   expect sorter.to_bytes() == office.to_bytes()
-  expect sent.size <= office.to_bytes().size + 100
+  expect sent.size <= office.to_bytes().size + 24
 }
 
 test "an update counts the labels in both backlogs, and leaves the sorter's own working" {
-  var sorter = holding(1, 20, capacity: 250_000)
-  expect sorter.apply(make_update(sorter, holding(1, 25, capacity: 250_000))) == :applied
-  for number in 26..=50 { sorter.add(label(number)) }
-  expect sorter.to_bytes() == holding(1, 50, capacity: 250_000).to_bytes()
+  var sorter = holding(1, 20, backlog_capacity)
+  expect sorter.apply(make_update(sorter, holding(1, 25, backlog_capacity))) == :applied
+  add_labels(edit sorter, 26, 50)
+  expect sorter.to_bytes() == holding(1, 50, backlog_capacity).to_bytes()
 }
 
 // This plan has the six probes that one for ten million labels has.
-test "at 1%, an update takes at most 100 bytes and 16 for each label" {
+test "at 1%, an update takes at most 48 bytes and 16 for each label" {
   (had, added) = each((0, 1), (0, 1000), (20_000, 1000), (0, 3000))
   earlier = holding(1, had, capacity: 25_000)
   expect earlier.probes == 6
-  expect make_update(earlier, holding(1, had + added, capacity: 25_000)).size <= 100 + 16 * added
-}
-
-// Returns how many of the labels from `first` to `last` a filter reports.
-fn reported(filter: Filter, first: Int, last: Int) -> Int {
-  var count = 0
-  for number in first..=last { count += Int(filter.might_contain(label(number))) }
-  count
+  expect make_update(earlier, holding(1, had + added, capacity: 25_000)).size <= 48 + 16 * added
 }
 
 test "a half-size copy has every label and more false alarms, and the original is unchanged" {
-  a = holding(1, 500)
-  expect a.stamp() == 9001818108449682887
+  original = holding(1, 500)
+  expect original.stamp() == 9001818108449682887
 
-  half = a.half_size_copy()
+  half = original.half_size_copy()
   expect half.size_in_bytes() == 704 and half.probes == 5
   expect half.stamp() == 8003336541084087437
   expect reported(half, 1, 500) == 500
-  expect reported(half, 1001, 11_000) == 72 and reported(a, 1001, 11_000) == 6
+  expect reported(half, 1001, 11_000) == 72 and reported(original, 1001, 11_000) == 6
   expect (100.0 * half.current_false_alarm_rate()).to_fixed(2) == "0.60"
-  expect a.stamp() == 9001818108449682887
+  expect original.stamp() == 9001818108449682887
 }
 
 test "a half-size copy is like a filter that was planned at that size" {
-  var a = holding(1, 500), planned = holding(1, 500, capacity: 480)
-  var half = a.half_size_copy()
+  var original = holding(1, 500), planned = holding(1, 500, capacity: 480)
+  var half = original.half_size_copy()
   whole = planned.to_bytes()
   expect planned.size_in_bytes() == 704 and planned.probes == 5
   expect whole.size == 728 and half.to_bytes() == whole
@@ -564,27 +535,27 @@ test "a half-size copy is like a filter that was planned at that size" {
   planned.merge(half)
   half.merge(planned)
   expect planned.to_bytes() == whole and half.to_bytes() == whole
-  expect a.merge(half) fails :mismatched
+  expect original.merge(half) fails :mismatched
 }
 
 test "a half-size copy is saved, loaded and given more labels" {
-  a = holding(1, 500)
-  var loaded = Filter.from_bytes(a.half_size_copy().to_bytes())
-  for number in 501..=510 { loaded.add(label(number)) }
+  original = holding(1, 500)
+  var loaded = Filter.from_bytes(original.half_size_copy().to_bytes())
+  add_labels(edit loaded, 501, 510)
   expect loaded.to_bytes() == holding(1, 510).half_size_copy().to_bytes()
   expect loaded.stamp() == 5450986256602156159
-  expect reported(a, 501, 510) == 0
+  expect reported(original, 501, 510) == 0
 }
 
 // These plans give 22 blocks and 11.
 test "a scanner takes the updates between half-size copies, and not those between the originals" {
   capacity = each(1000, 480)
-  a = holding(1, 500, capacity)
-  b = holding(1, 510, capacity)
-  var scanner = a.half_size_copy()
-  expect scanner.apply(make_update(a, b)) fails :out_of_step
-  expect scanner.apply(make_update(a.half_size_copy(), b.half_size_copy())) == :applied
-  expect scanner.to_bytes() == b.half_size_copy().to_bytes()
+  earlier = holding(1, 500, capacity)
+  later = holding(1, 510, capacity)
+  var scanner = earlier.half_size_copy()
+  expect scanner.apply(make_update(earlier, later)) fails :out_of_step
+  expect scanner.apply(make_update(earlier.half_size_copy(), later.half_size_copy())) == :applied
+  expect scanner.to_bytes() == later.half_size_copy().to_bytes()
 }
 
 // From 1,600 bytes on, most of these have an odd number of blocks.
@@ -623,7 +594,7 @@ test "a half-size copy of any filter misses no label" (
 
 test "a half-size copy counts the labels in a backlog" {
   var filter = Filter.of(Table.empty(each(5000, 5001), 6))
-  for number in 1..=20 { filter.add(label(number)) }
+  add_labels(edit filter, 1, 20)
   loaded = Filter.from_bytes(filter.to_bytes())
   expect filter != loaded
 
@@ -671,7 +642,7 @@ test "a label is any bytes, and is compared byte for byte" {
 test "adding labels again changes nothing, in any order or as a batch" {
   var filter = holding(1, 500)
   for number in reverse 1..=500 { filter.add(label(number)) }
-  filter.add_each(List.filled_by(500, i => Fingerprint.of(label(i + 1))))
+  filter.add_each(batch_of(1, 500))
   expect filter.stamp() == 9001818108449682887
   expect filter.to_bytes() == holding(1, 500).to_bytes()
 }
@@ -688,7 +659,7 @@ test "halving an odd number of blocks sets spare bits, which go along in a merge
   expect empty.size_in_bytes() == 11 * 64
 
   var halved_first = empty.half_size_copy()
-  for number in 1..=100 { halved_first.add(label(number)) }
+  add_labels(edit halved_first, 1, 100)
   filled_first = holding(1, 100, capacity: 480).half_size_copy()
   expect halved_first.stamp() == 17836602045926625256
   expect filled_first.stamp() == 17418756456174955174
@@ -701,10 +672,8 @@ test "an odd filter's copy that's given labels itself is out of step with a fres
   var original = holding(1, 100, capacity: 480)
   before = original.half_size_copy()
   var half = copy before
-  for number in 101..=110 {
-    half.add(label(number))
-    original.add(label(number))
-  }
+  add_labels(edit half, 101, 110)
+  add_labels(edit original, 101, 110)
 
   fresh = original.half_size_copy()
   expect half.stamp() == 5453534395496673030 and fresh.stamp() == 6022857130571775780
@@ -720,9 +689,7 @@ test "an update between different filters whose stamps agree is taken as already
     later.add(label(number))
   }
 
-  for (first, last) in [(4, 8), (27, 30), (45, 52)] {
-    for number in first..=last { later.add(label(number)) }
-  }
+  for (first, last) in [(4, 8), (27, 30), (45, 52)] { add_labels(edit later, first, last) }
 
   expect reported(later, 1, 64) == 33
   expect empty.stamp() == 15344058650208044236 and later.stamp() == empty.stamp()
@@ -760,7 +727,7 @@ test "a saved filter that states more blocks is truncated, and fewer damaged" {
 }
 
 test "an unlucky small filter shows that it's over its target" {
-  filter = full_filter(158, 0.0001, first: 325_481)
+  filter = holding(325_481, 325_638, capacity: 158, rate: 0.0001)
   expect filter.size_in_bytes() == 512 and filter.probes == 11
   expect (100.0 * filter.current_false_alarm_rate()).to_fixed(4) == "0.0527"
 }

@@ -1,15 +1,8 @@
 import system { FakeDisk }
 import tasks
+import /tests/helpers { add_labels, holding, label }
 
 with Fs, Disk, FileInfo, FileControl = FakeDisk.new()
-
-fn label(number: Int) -> Text { "RR{number.zero_pad(9)}GB" }
-
-fn holding(first: Int, last: Int) -> Filter {
-  var filter = Filter.new(1000, 0.01)
-  for number in first..=last { filter.add(label(number)) }
-  filter
-}
 
 fn new_office() -> Office { Office.new(holding(1, 500)) }
 
@@ -181,9 +174,9 @@ test "within 16 MiB, a scanner starts, takes an update, and reloads in place of 
   set_time_limit(120s)
   var office = Office.new(Filter.new(10_000_000, 0.0001))
   _ = caught_up_with(edit office, :scanner)
-  for number in 1..=1000 { office.filter.add(label(number)) }
+  add_labels(edit office.filter, 1, 1000)
   short = office.next_update(:scanner)
-  for number in 3001..=50_000 { office.filter.add(label(number)) }
+  add_labels(edit office.filter, 3001, 50_000)
   in_place_of_long = office.next_update(:scanner)
   expect in_place_of_long.size == 48
 
