@@ -4,6 +4,7 @@ import io
 import system { FakeDisk }
 import tasks
 import ./tests/helpers { add_labels, backlog_capacity, batch_of, holding, label, reported }
+import ./tests/spoiling { cut_copies, flipped_copies, lengthened, spoiled_copies }
 
 type Digits = Int where 1 <= it <= 9
 
@@ -111,17 +112,13 @@ test "version 1 of the saved form never changes" {
 
 test "a saved filter that's cut short anywhere, or has more after it, is refused" {
   whole = holding(0, 99, capacity: 100).to_bytes()
-  for size in 0..whole.size { expect Filter.from_bytes(whole[..size]) fails :truncated }
-  expect Filter.from_bytes(whole + [u8(0)]) fails :damaged
+  for input in cut_copies(whole) { expect Filter.from_bytes(input) fails :truncated }
+  expect Filter.from_bytes(lengthened(whole)) fails :damaged
 }
 
 test "a saved filter with any bit flipped is refused" {
   whole = holding(0, 99, capacity: 100).to_bytes()
-  for bit in 0..8 * whole.size {
-    var flipped = copy whole
-    flipped[bit / 8] ^= u8(1) << (bit % 8)
-    expect Filter.from_bytes(flipped) fails _
-  }
+  for input in flipped_copies(whole) { expect Filter.from_bytes(input) fails _ }
 }
 
 test "a saved filter with a block wiped, or two swapped, is refused" {
@@ -362,27 +359,11 @@ test "no update is made between filters that don't match" {
   expect make_update(earlier, later) fails :mismatched
 }
 
-// Returns each shorter start of the bytes, each copy with one byte changed, and one with a byte
-// more.
-fn spoiled_copies(whole: [u8]) -> List<List<u8>> {
-  var copies = List.filled_by(whole.size, size => copy whole[..size])
-  for at in 0..whole.size {
-    for flipped in [u8(0x01), 0x80, 0xff] {
-      var changed = copy whole
-      changed[at] ^= flipped
-      copies.push(changed)
-    }
-  }
-
-  copies.push(whole + [u8(0)])
-  copies
-}
-
 test "stamps aren't read from an update that's cut short, changed or lengthened" {
   whole = update_between(500, each(510, 1000))
   for input in spoiled_copies(whole) { expect update_stamps(input) fails _ }
-  for size in 0..whole.size { expect update_stamps(whole[..size]) fails :truncated }
-  expect update_stamps(whole + [u8(0)]) fails :damaged
+  for input in cut_copies(whole) { expect update_stamps(input) fails :truncated }
+  expect update_stamps(lengthened(whole)) fails :damaged
 }
 
 test "a saved filter and an update aren't taken for each other" {

@@ -1,3 +1,5 @@
+import /tests/spoiling { cut_copies, spoiled_copies }
+
 type Count = Int where 1 <= it <= 9
 
 fn table_of(hashes: [u64], count: Count, probes: Probes) -> Table {
@@ -43,15 +45,7 @@ test "pieces of any size make the same saved form, and load the same" (
 
 test "a cut, lengthened or damaged input is refused in pieces, for the same reason as whole" {
   whole = encode(table_of([1 << 20, 1 << 63, u64.max_value()], 3, 6))
-  var inputs = List.filled_by(whole.size, size => copy whole[..size])
-  inputs.push(whole + [u8(0)])
-  for bit in 0..8 * whole.size {
-    var flipped = copy whole
-    flipped[bit / 8] ^= u8(1) << (bit % 8)
-    inputs.push(flipped)
-  }
-
-  for input in inputs {
+  for input in spoiled_copies(whole) {
     expect whole_outcome(input) is :refused(_)
     expect outcome_in_pieces(input, input.size, 2) == whole_outcome(input)
   }
@@ -72,8 +66,8 @@ test "a read that comes up short, or reports too much, is refused" {
 
 test "an input that ends before the size that was given is truncated" {
   whole = encode(table_of([1 << 63], 3, 6))
-  for size in 0..whole.size {
-    expect outcome_in_pieces(whole[..size], whole.size, 2) == :refused(:truncated)
+  for input in cut_copies(whole) {
+    expect outcome_in_pieces(input, whole.size, 2) == :refused(:truncated)
   }
 }
 
