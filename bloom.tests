@@ -1,12 +1,12 @@
-import codec
-import crc
-import io
-import system { FakeDisk }
-import tasks
-import ./tests/helpers { add_labels, backlog_capacity, batch_of, holding, label, reported }
-import ./tests/spoiling { cut_copies, flipped_copies, lengthened, spoiled_copies }
+import ./tests/helpers {
+  Digits, add_labels, backlog_capacity, batch_of, holding, label, mismatched_pairs, reported,
+}
+import ./tests/spoiling { cut_copies, lengthened, spoiled_copies }
 
-type Digits = Int where 1 <= it <= 9
+// Returns an empty filter of any shape, even one that no plan gives.
+pub fn with_shape(blocks: sizing.BlockCount, probes: Probes) -> Filter {
+  Filter.of(Table.empty(blocks, probes))
+}
 
 test "a label that was added is never missed" (
   labels: List<List<u8>>,
@@ -24,46 +24,6 @@ test "an empty filter rules out everything" (any_label: List<u8>) {
   expect not Filter.new(100, 0.5).might_contain(any_label)
 }
 
-test "an overfull filter misses nothing, and shows that it's overfull" {
-  filter = holding(0, 1999, capacity: 500)
-  expect reported(filter, 0, 1999) == 2000
-  expect filter.current_false_alarm_rate() > 0.3
-}
-
-test "a full filter's false alarms are near the target, and as common as it says" {
-  set_time_limit(120s)
-  rate = each(0.9, 0.3, 0.03, 0.003)
-  filter = holding(0, 19_999, capacity: 20_000, rate: rate)
-  alarms = reported(filter, 20_000, 119_999)
-
-  // The count may stray by four standard deviations. A rate far below the target would waste room.
-  expected = filter.current_false_alarm_rate() * 100_000.0
-  expect (F64(alarms) - expected).abs() <= 4.0 * expected.sqrt()
-  expect 0.75 * rate <= filter.current_false_alarm_rate() <= rate
-}
-
-// A few blocks can't even out each other's luck, which is what the safety margin is for.
-test "small filters are seldom over the target" {
-  set_time_limit(120s)
-  (capacity, rate) = each((10, 0.1), (45, 0.01), (300, 0.01), (300, 0.0001))
-  filters = List.filled_by(100, i => holding(i * capacity, (i + 1) * capacity - 1, capacity, rate))
-  rates = filters.map(filter => filter.current_false_alarm_rate())
-  expect rates.count(actual => actual > rate) <= 5
-  expect rates.all(actual => actual <= 2.0 * rate)
-}
-
-test "a filter takes the memory that was foretold" {
-  filter = Filter.new(1000, 0.01)
-  expect filter.size_in_bytes() == 22 * 64 and filter.probes == 5
-  expect bytes_needed(1000, 0.01) == 22 * 64
-}
-
-test "an impossible plan is refused" {
-  expect Filter.new(10, each(0.0, 1.0, -0.5, 2.0, F64.nan(), F64.infinity())) fails :bad_rate
-  expect Filter.new(10, 1e-30) fails :out_of_reach
-  expect Filter.new(1 << 56, 0.01) fails :out_of_reach
-}
-
 test "a batch does what its labels would do one at a time" {
   size = each(0, 1, lookahead - 1, lookahead, lookahead + 1, 300)
   rate = each(0.2, 1e-6)
@@ -76,80 +36,6 @@ test "a batch does what its labels would do one at a time" {
   var answers = List.filled(size, each(false, true))
   filter.might_contain_each(asked.map(one => Fingerprint.of(one)), edit answers)
   expect answers == asked.map(one => filter.might_contain(one))
-}
-
-test "a loaded filter is the one that was saved" (
-  labels: List<List<u8>>,
-  capacity: u8,
-  digits: Digits,
-) {
-  var filter = Filter.new(capacity, F64(0.1).powi(digits))
-  for added in labels { filter.add(added) }
-  loaded = Filter.from_bytes(filter.to_bytes())
-  expect loaded == filter
-  expect labels.all(added => loaded.might_contain(added))
-}
-
-// A separate program wrote these bytes. If this test breaks, filters that users have saved would
-// miss labels, so the format needs a new version.
-test "version 1 of the saved form never changes" {
-  lines = [
-    "42424c4d010020000200000000000000",
-    "00028020202c0000102020010000006404008811060011030040218000000100",
-    "0050040404000000b02000021008408000008020141201010000000408c04400",
-    "29804040000000000201000a0200500008400004100804110000920400020040",
-    "180008000000000004022402101502010800060800880084090420204c800009",
-    "2c62e55c8493011b",
-  ]
-
-  golden = codec.from_hex(lines.join("")) else panic("bad hex")
-  var filter = Filter.of(Table.empty(2, 32))
-  for number in 0..4 { filter.add(label(number)) }
-  expect filter.to_bytes() == golden
-  expect Filter.from_bytes(golden) == filter
-  expect filter.stamp() == 0x1b01_9384_5ce5_622c
-}
-
-test "a saved filter that's cut short anywhere, or has more after it, is refused" {
-  whole = holding(0, 99, capacity: 100).to_bytes()
-  for input in cut_copies(whole) { expect Filter.from_bytes(input) fails :truncated }
-  expect Filter.from_bytes(lengthened(whole)) fails :damaged
-}
-
-test "a saved filter with any bit flipped is refused" {
-  whole = holding(0, 99, capacity: 100).to_bytes()
-  for input in flipped_copies(whole) { expect Filter.from_bytes(input) fails _ }
-}
-
-test "a saved filter with a block wiped, or two swapped, is refused" {
-  whole = holding(0, 99, capacity: 100).to_bytes()
-  expect Filter.from_bytes(concat([whole[..16], [u8(0); 64], whole[80..]])) fails :damaged
-  expect Filter.from_bytes(concat([
-    whole[..16],
-    whole[80..144],
-    whole[16..80],
-    whole[144..],
-  ])) fails :damaged
-}
-
-// Returns a saved form with a correct checksum, whatever its header says.
-fn forged(version: u16, probes: u16, count: u64, real_count: Size) -> List<u8> {
-  var output = concat(["BBLM", version.le_bytes(), probes.le_bytes(), count.le_bytes()])
-  output.grow_by(64 * real_count, 0)
-  output.put_le64(crc.crc64(0, output))
-  output
-}
-
-test "an impossible header is refused, even with the right checksum" {
-  expect Filter.from_bytes(forged(1, 5, 1, 1)).probes == 5
-  expect Filter.from_bytes(forged(2, 5, 1, 1)) fails :unknown_version(2)
-  expect Filter.from_bytes(forged(1, each(0, 33), 1, 1)) fails :damaged
-  expect Filter.from_bytes(forged(1, 5, 0, 0)) fails :damaged
-  expect Filter.from_bytes(forged(1, 5, 1 << 40, 1)) fails :truncated
-
-  // This count would pass for 1 if its size in bytes wrapped around.
-  expect Filter.from_bytes(forged(1, 5, (1 << 58) + 1, 1)) fails :damaged
-  expect Filter.from_bytes("RR123456785GB") fails :not_a_filter
 }
 
 // The newest of these labels are still in the table's backlog.
@@ -166,93 +52,6 @@ test "a large filter is the same, and is saved the same, however its labels were
   expect answers.all(answer => answer) and labels.all(one => singly.might_contain(one))
   expect singly.current_false_alarm_rate() == batched.current_false_alarm_rate()
   expect Filter.from_bytes(singly.to_bytes()) == batched
-}
-
-// The one that was saved has a backlog, and the one that was loaded starts without.
-test "a large filter and its loaded copy are still saved alike after more labels" {
-  var original = holding(0, 19, backlog_capacity)
-  var loaded = Filter.from_bytes(original.to_bytes())
-  for number in 20..20 + each(1, 15, 16, 17) {
-    original.add(label(number))
-    loaded.add(label(number))
-  }
-
-  expect loaded.to_bytes() == original.to_bytes()
-}
-
-test "a filter is saved to a file and loaded in pieces"
-    with Fs, Disk, FileInfo, FileControl = FakeDisk.new() {
-  filter = holding(0, 99, backlog_capacity)
-  io.save_with("filter", write => filter.save(write))
-  expect io.read("filter") == filter.to_bytes()
-
-  file = io.open("filter")
-  loaded = Filter.load(file.size(), (at, edit buffer) => file.read_at(at, edit buffer))
-  expect loaded == Filter.from_bytes(filter.to_bytes())
-}
-
-// Loads from a source that's said to have `size` bytes, as a download or a stream may be.
-fn load_as_if(size: Size, input: [u8]) -> Filter {
-  Filter.load(size, (at, edit buffer) => {
-    got = input[at..].first_items(buffer.size)
-    buffer[..got.size].copy_from(got)
-    got.size
-  })
-}
-
-test "a short input that's said to be larger than memory is refused as truncated" {
-  expect load_as_if(24 + 64 * (1 << 40), forged(1, 5, 1 << 40, 1)) fails :truncated
-}
-
-// Checks that both loads refuse an input whose header promises more blocks than it has, in no more
-// memory than 40 MiB and four times its bytes. Running out of memory breaks no claim, so the proofs
-// can't show this.
-fn expect_cheap_refusal(promised: Size, real_count: Size) {
-  input = forged(1, 5, u64(promised), real_count)
-  tasks.isolated(limits: tasks.Limits { memory: (40 << 20) + 4 * input.size }, () => {
-    expect Filter.from_bytes(input) fails :truncated
-    expect load_as_if(24 + 64 * promised, input) fails :truncated
-  })
-}
-
-type Power = Int where 0 <= it <= 40
-
-test "a load takes memory for the bytes that came, and not for those that were promised" (
-  real_count: u8,
-  power: Power,
-  more: u16,
-) {
-  expect_cheap_refusal(Int(real_count) + (1 << power) + more, real_count)
-}
-
-test "a long start doesn't make a load trust the rest of a promise" {
-  set_time_limit(120s)
-  expect_cheap_refusal(each(1 << 24, 1 << 41), each(5000, 600_000))
-}
-
-test "a filter too large to be taken on trust still loads, with no second copy" {
-  set_time_limit(120s)
-  whole = holding(0, 999, capacity: 60_000_000).to_bytes()
-  expect whole.size > 64 << 20
-
-  tasks.isolated(limits: tasks.Limits { memory: whole.size + (2 << 20) }, () => {
-    loaded = load_as_if(whole.size, whole)
-    expect reported(loaded, 0, 999) == 1000
-  })
-}
-
-test "a filter of just over 8 MiB is made under a limit of 10 MiB" {
-  expect bytes_needed(6_800_000, 0.01) == 8_440_768
-  tasks.isolated(limits: tasks.Limits { memory: 10 << 20 }, () => {
-    expect Filter.new(6_800_000, 0.01).size_in_bytes() == 8_440_768
-  })
-}
-
-type Unplugged {}
-
-test "a failure to write or read reaches the caller" {
-  expect Filter.new(10, 0.01).save(_ => fail Unplugged {}) fails Unplugged {}
-  expect Filter.load(88, (_, edit _buffer) => fail Unplugged {}) fails Unplugged {}
 }
 
 test "filters that match merge in either direction, whatever was planned" {
@@ -286,17 +85,6 @@ test "a merge is like adding both filters' labels, even past the capacity" (
   for number in ours + theirs { both.add(label(number)) }
   receiver.merge(giver)
   expect receiver.to_bytes() == both.to_bytes()
-}
-
-// Returns pairs that differ in their size, or only in their probes, each both ways round.
-fn mismatched_pairs() -> List<(Filter, Filter)> {
-  smaller = holding(1, 500)
-  larger = Filter.new(2000, 0.01)
-  loose = holding(0, 0, capacity: 1)
-  strict = holding(0, 0, capacity: 1, rate: 1e-6)
-  expect loose.size_in_bytes() == 64 and loose.probes == 1
-  expect strict.size_in_bytes() == 64 and strict.probes == 3
-  [(smaller, larger), (larger, smaller), (loose, strict), (strict, loose)]
 }
 
 test "filters that don't match aren't merged" {
@@ -567,14 +355,14 @@ test "a half-size copy of any filter misses no label" (
   count: Blocks,
   probes: Probes,
 ) {
-  var filter = Filter.of(Table.empty(count, probes))
+  var filter = with_shape(count, probes)
   for added in labels { filter.add(added) }
   half = filter.half_size_copy()
   expect labels.all(added => half.might_contain(added))
 }
 
 test "a half-size copy counts the labels in a backlog" {
-  var filter = Filter.of(Table.empty(each(5000, 5001), 6))
+  var filter = with_shape(each(5000, 5001), 6)
   add_labels(edit filter, 1, 20)
   loaded = Filter.from_bytes(filter.to_bytes())
   expect filter != loaded
@@ -593,7 +381,7 @@ test "an update keeps to its promised size, however often the filters were halve
   count: Blocks,
   probes: FewProbes,
 ) {
-  var earlier = Filter.of(Table.empty(count, probes))
+  var earlier = with_shape(count, probes)
   for number in had { earlier.add(label(number)) }
   expect_promised_sizes(earlier, added)
   for number in added { expect_promised_sizes(earlier, [number]) }
@@ -626,13 +414,6 @@ test "adding labels again changes nothing, in any order or as a batch" {
   filter.add_each(batch_of(1, 500))
   expect filter.stamp() == 9001818108449682887
   expect filter.to_bytes() == holding(1, 500).to_bytes()
-}
-
-test "a plan for no labels gives one block, which still takes a label" {
-  filter = holding(1, 1, capacity: 0)
-  expect filter.size_in_bytes() == 64 and filter.probes == 1
-  expect filter.might_contain(label(1)) and not filter.might_contain(label(2))
-  expect filter.to_bytes().size == 88 and filter.stamp() == 3583381048534331222
 }
 
 test "halving an odd number of blocks sets spare bits, which go along in a merge" {
@@ -692,23 +473,4 @@ test "an update that states a longer body is truncated, and a shorter one damage
   input.store_le64(32, 144)
   expect update_stamps(input) fails :damaged
   expect sorter.apply(input) fails :damaged
-}
-
-test "a saved filter that states more blocks is truncated, and fewer damaged" {
-  var input = holding(1, 500).to_bytes()
-  expect input.load_le64(8) == 22
-
-  input.store_le64(8, 23)
-  expect Filter.from_bytes(input) fails :truncated
-  expect load_as_if(input.size, input) fails :truncated
-
-  input.store_le64(8, 21)
-  expect Filter.from_bytes(input) fails :damaged
-  expect load_as_if(input.size, input) fails :damaged
-}
-
-test "an unlucky small filter shows that it's over its target" {
-  filter = holding(325_481, 325_638, capacity: 158, rate: 0.0001)
-  expect filter.size_in_bytes() == 512 and filter.probes == 11
-  expect (100.0 * filter.current_false_alarm_rate()).to_fixed(4) == "0.0527"
 }
