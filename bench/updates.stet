@@ -3,7 +3,8 @@
 // call is too slow.
 
 import bloom { Filter, Fingerprint }
-import ./checks { add_singly, check, label }
+import /test/full_size/checks { check }
+import /tests/helpers { add_labels, label }
 
 const time_limit = 100ms
 
@@ -67,8 +68,8 @@ fn check_update(earlier: Filter, office: Filter, max_size: Size) -> Filter {
 // Each of the ten labels is still in a backlog.
 fn check_merge() {
   var first = empty_filter(), second = empty_filter(), batched = empty_filter()
-  add_singly(edit first, 1, 5)
-  add_singly(edit second, 6, 10)
+  add_labels(edit first, 1, 5)
+  add_labels(edit second, 6, 10)
   first.merge(second)
   batched.add_each(List.filled_by(10, i => Fingerprint.of(label(i + 1))))
   for number in 1..=10 {
@@ -84,7 +85,7 @@ fn check_merge() {
 fn check_sizes_from_empty() {
   for added in [1, 1000, 100_000, 775_000] {
     var office = empty_filter()
-    add_singly(edit office, 1, added)
+    add_labels(edit office, 1, added)
     _ = check_update(empty_filter(), office, 100 + 16 * added)
   }
 }
@@ -112,7 +113,7 @@ fn check_half(filter: Filter, last: Int) -> Filter {
 fn check_halving() {
   var office = Filter.new(10_000_000, 0.0001)
   check(office.size_in_bytes() == 27_577_472 and office.probes == 12, "the plan changed")
-  add_singly(edit office, 1, 4_000_000)
+  add_labels(edit office, 1, 4_000_000)
 
   half = check_half(office, 4_000_000)
   check(half.size_in_bytes() == 13_788_736, "the copy has another size")
@@ -127,9 +128,9 @@ fn check_halving() {
 // Checks the updates for a thousand labels between a filter's copies, halving once for each size.
 fn check_updates_between_copies(capacity: Size, sizes: [Size], max_size: Size) {
   var later = Filter.new(capacity, 0.01)
-  add_singly(edit later, 1, 4_000_000)
+  add_labels(edit later, 1, 4_000_000)
   var earlier = copy later
-  add_singly(edit later, 4_000_001, 4_001_000)
+  add_labels(edit later, 4_000_001, 4_001_000)
   for size in sizes {
     earlier = earlier.half_size_copy()
     later = later.half_size_copy()
@@ -143,9 +144,9 @@ fn main() {
   check_sizes_from_empty()
 
   var office = empty_filter()
-  add_singly(edit office, 1, 9_000_000)
+  add_labels(edit office, 1, 9_000_000)
   earlier = copy office
-  add_singly(edit office, 9_000_001, 9_001_000)
+  add_labels(edit office, 9_000_001, 9_001_000)
   sorter = check_update(earlier, office, 16_100)
   for number in 1..=9_001_000 {
     check(sorter.might_contain(label(number)), "a label was missed")

@@ -1,6 +1,18 @@
 #!/bin/sh
-# Runs the benchmark, which checks its own answers, as an optimized program.
+# Checks the package at full size, in optimized programs.
 set -e
 mkdir -p tmp
-stet build bench/main.stet -o tmp/bench
-tmp/bench
+program=tmp/full_size
+
+for source in bench/main bench/updates test/full_size/memory; do
+  stet build "$source.stet" -o $program
+  $program
+done
+
+# The depot's day, in memory and through a file. The counts are those that the package gave before
+# it was tuned, so a change to any answer is very likely to show.
+expected='At 0.01, 547907 of 50000000 labels were possibly present.
+At 0.0001, 55006 of 50000000 labels were possibly present.'
+stet build bench/day.stet -o $program
+test "$($program 1)" = "$expected"
+test "$($program 1 file)" = "$expected"

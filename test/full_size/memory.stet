@@ -1,12 +1,13 @@
 // Runs the calls that have a promise about memory at full size, under limits that count what they
-// reserve. It exits with 1 if one is stopped, or an answer is wrong.
+// reserve.
 
 import bloom { Filter }
 import io
 import tasks
-import ./checks { add_singly, check }
+import /tests/helpers { add_labels }
+import ./checks { check }
 
-const megabyte = 1 << 20
+const mebibyte = 1 << 20
 
 fn load(path: Path) -> Filter {
   file = io.open(path)
@@ -15,13 +16,13 @@ fn load(path: Path) -> Filter {
 
 fn check_scanner(folder: Path) {
   var office = Filter.new(10_000_000, 0.0001)
-  add_singly(edit office, 1, 4_000_000)
+  add_labels(edit office, 1, 4_000_000)
   half = office.half_size_copy()
   io.save_with("{folder}/copy", durable: false, write => half.save(write))
-  add_singly(edit office, 4_000_001, 4_001_000)
+  add_labels(edit office, 4_000_001, 4_001_000)
   io.save("{folder}/update", bloom.make_update(half, office.half_size_copy()), durable: false)
 
-  tasks.isolated(limits: tasks.Limits { memory: 16 * megabyte }, () => {
+  tasks.isolated(limits: tasks.Limits { memory: 16 * mebibyte }, () => {
     var scanner = load("{folder}/copy")
     check(scanner.stamp() == 17122050813612047386, "the loaded copy has another stamp")
 
@@ -32,44 +33,45 @@ fn check_scanner(folder: Path) {
   })
 }
 
-// Every way to get this filter has to fit in 1 MB more than its size.
-fn check_filter(capacity: Size, rate: F64, path: Path) {
+// Every way to get this filter has to fit in 1 MiB more than its size.
+fn check_filter_fits(capacity: Size, rate: F64, path: Path) {
   filter = Filter.new(capacity, rate)
   size = filter.size_in_bytes()
   whole = filter.to_bytes()
   io.save(path, whole, durable: false)
 
-  tasks.isolated(limits: tasks.Limits { memory: size + megabyte }, () => {
+  tasks.isolated(limits: tasks.Limits { memory: size + mebibyte }, () => {
     check(Filter.new(capacity, rate) == filter, "the new filter differs")
     check(load(path) == filter, "the filter that was loaded in pieces differs")
     check(Filter.from_bytes(whole) == filter, "the filter that was loaded whole differs")
   })
 }
 
-fn check_half(capacity: Size) {
+// So does a half-size copy.
+fn check_halving_fits(capacity: Size) {
   filter = Filter.new(capacity, 0.01)
   size = filter.size_in_bytes().ceil_div(128) * 64
-  tasks.isolated(limits: tasks.Limits { memory: size + megabyte }, () => {
+  tasks.isolated(limits: tasks.Limits { memory: size + mebibyte }, () => {
     check(filter.half_size_copy().size_in_bytes() == size, "the copy has another size")
   })
 }
 
 fn check_filters(path: Path) {
   largest = 13_520_820
-  check(bloom.bytes_needed(largest, 0.01) == 16 * megabyte, "the plan changed")
-  for step in 0..=40 { check_filter(largest * step / 40, 0.01, path) }
-  for step in 1..=40 { check_half(2 * largest * step / 40) }
+  check(bloom.bytes_needed(largest, 0.01) == 16 * mebibyte, "the plan changed")
+  for step in 0..=40 { check_filter_fits(largest * step / 40, 0.01, path) }
+  for step in 1..=40 { check_halving_fits(2 * largest * step / 40) }
 
   // Planning takes the most memory when a block holds the most labels.
   for capacity in [20_000, 100_000] {
-    for rate in [1e-12, 0.5, 1.0 - F64.epsilon() / 2.0] { check_filter(capacity, rate, path) }
+    for rate in [1e-12, 0.5, 1.0 - F64.epsilon() / 2.0] { check_filter_fits(capacity, rate, path) }
   }
 }
 
-// Making an update has to fit in twice its size plus 1 MB. Returns its size.
-fn check_update(earlier: Filter, later: Filter) -> Size {
+// Making an update has to fit in twice its size plus 1 MiB. Returns its size.
+fn check_making_fits(earlier: Filter, later: Filter) -> Size {
   update = bloom.make_update(earlier, later)
-  tasks.isolated(limits: tasks.Limits { memory: 2 * update.size + megabyte }, () => {
+  tasks.isolated(limits: tasks.Limits { memory: 2 * update.size + mebibyte }, () => {
     check(bloom.make_update(earlier, later) == update, "the update changed")
   })
 
@@ -80,8 +82,8 @@ fn check_long_updates() {
   empty = Filter.new(10_000_000, 0.01)
   for (last, size) in [(700_000, 10_679_824), (900_000, 12_410_224)] {
     var later = copy empty
-    add_singly(edit later, 1, last)
-    check(check_update(empty, later) == size, "the update has another size")
+    add_labels(edit later, 1, last)
+    check(check_making_fits(empty, later) == size, "the update has another size")
   }
 }
 
@@ -89,9 +91,9 @@ fn check_long_updates() {
 fn check_updates_of_any_size(capacity: Size, rate: F64) {
   empty = Filter.new(capacity, rate)
   var later = copy empty, last = 0
-  while check_update(empty, later) < empty.size_in_bytes() {
+  while check_making_fits(empty, later) < empty.size_in_bytes() {
     more = max(1000, last / 4)
-    add_singly(edit later, last + 1, last + more)
+    add_labels(edit later, last + 1, last + more)
     last += more
   }
 }
