@@ -8,6 +8,7 @@
 import bloom { Filter, Fingerprint }
 import io
 import splitmix
+import ./digits { three_digits }
 
 const capacity = 10_000_000
 const queries = 50_000_000
@@ -20,7 +21,6 @@ const delivery_size = 5000
 const added_one_in = 1000
 
 const longest_label = 34
-const three_digits = List.filled_by(1000, n => "{n.zero_pad(3)}\0".bytes.load_le32(0))
 
 // Writes the label that has this number, and returns its size. Seven in ten look like
 // RR123456785GB. The rest have "1Z", the number, and more digits up to a size of 18 to 34.

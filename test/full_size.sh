@@ -4,7 +4,7 @@ set -e
 mkdir -p tmp
 program=tmp/full_size
 
-for source in bench/main bench/updates test/full_size/memory; do
+for source in test/full_size/queries bench/updates test/full_size/memory; do
   stet build "$source.stet" -o $program
   $program
 done
