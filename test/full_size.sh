@@ -4,8 +4,8 @@ set -e
 mkdir -p tmp
 program=tmp/full_size
 
-for source in test/full_size/queries bench/updates test/full_size/memory; do
-  stet build "$source.stet" -o $program
+for name in queries updates halving speed memory; do
+  stet build "test/full_size/$name.stet" -o $program
   $program
 done
 
