@@ -180,7 +180,7 @@ proved.stet has the rules that span several calls. The proofs stop here:
 - **That damage to several bytes changes the checksum.** The tests wipe and swap blocks. Random damage gets past a CRC-64 about once in 10^19 times.
 - **That different filters have different stamps.** Two may share one by that same chance, or because someone chose the labels to make them.
 - **That an update takes at most 16 bytes for each label, or 32 between half-size copies.** That's checked on generated filters, after every halving. test/full_size.sh checks it at full size, along with the times for stamps, merges, updates and halving.
-- **The limits on memory** for making or loading a filter of up to 16 MB, for a scanner, and for making an update. test/full_size/memory.stet runs those at full size under `tasks.Limits`, which counts what's reserved.
+- **The limits on memory** for making or loading a filter of up to 16 MB, for a scanner, and for making an update. tests/full_size/memory.stet runs those at full size under `tasks.Limits`, which counts what's reserved.
 - **This page's examples,** which test/readme.sh runs as they're written. demo/sorter.tests takes the sorter and the scanner through generated runs of lost updates, rebuilds and power cuts, and checks that they keep their own labels, finish catching up, and rule out nothing while they're behind.
 - **That the copy of a filter with an even number of blocks is saved as if its labels had been added at that size.**
 - **That the hash, a label's bits and both formats stay the same,** so that a later build can read today's files and updates. They're compared with bytes that a separate program wrote.

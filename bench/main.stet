@@ -1,5 +1,5 @@
 // Runs the package at the size in the spec, ten million labels and fifty million queries, and
-// prints how long each part took. test/full_size/queries.stet checks the same run.
+// prints how long each part took. tests/full_size/queries.stet checks the same run.
 
 import bloom { Filter, Fingerprint }
 import ./digits { three_digits }

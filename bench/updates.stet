@@ -1,5 +1,5 @@
 // Times stamps, merges and updates on a filter for ten million labels at 1%, and halving one at
-// 0.01%. test/full_size/speed.stet checks the times that have a limit.
+// 0.01%. tests/full_size/speed.stet checks the times that have a limit.
 
 import bloom { Filter }
 import /tests/helpers { add_labels, holding }

@@ -1,11 +1,11 @@
 #!/bin/sh
-# Checks the package at full size, in optimized programs.
+# Builds and runs the programs in tests/full_size/, which need optimizing to finish in seconds.
 set -e
 mkdir -p tmp
 program=tmp/full_size
 
 for name in queries updates halving speed memory; do
-  stet build "test/full_size/$name.stet" -o $program
+  stet build "tests/full_size/$name.stet" -o $program
   $program
 done
 
