@@ -11,6 +11,7 @@ part saved_proofs
 
 import crc
 import ./block { Block, Probes }
+import ./room
 import ./sizing { Shape }
 import ./table { Table }
 
@@ -152,7 +153,7 @@ pub fn decode(input: [u8]) -> Table fails LoadError {
   if input.load_le64(end) != crc.crc64(0, input[..end]) { fail :damaged }
 
   var blocks = List<Block>()
-  blocks.reserve_exact(table.room_for(shape.blocks))
+  blocks.reserve_exact(room.to_hold(shape.blocks))
   read_blocks(input[header_size..end], edit blocks)
   Table.new(blocks, shape.probes)
 }
@@ -277,7 +278,7 @@ pub fn decode_in_pieces<E>(
     read_piece(offset_of(first), edit piece, read_at)
 
     // The header agrees with `size`, but that doesn't show that so many bytes will come.
-    blocks.reserve_exact(table.room_so_far(end, count) - first)
+    blocks.reserve_exact(room.so_far(end, count) - first)
     spec (blocks_before, checksum_before) = (blocks, checksum)
     checksum = crc.crc64(checksum, piece)
     read_blocks(piece, edit blocks)

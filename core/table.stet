@@ -5,6 +5,7 @@
 // any labels are waiting, all reading goes through `block_at`, which counts them too.
 
 import ./block { Block, Prober, Probes }
+import ./room
 import ./sizing
 
 pub type Table { blocks: List<Block>, prober: Prober, backlog: Backlog? }
@@ -16,14 +17,11 @@ pub type Table { blocks: List<Block>, prober: Prober, backlog: Backlog? }
     }
   }
 
-// The number of blocks in a megabyte.
-const megabyte = (1 << 20) / block.bytes
-
 // This many adds take about as long as a block does to come from memory.
 const backlog_size = 16
 
-// A smaller table stays in the cache, and has no use for a backlog.
-const backlog_from = megabyte / 4
+// A table of under 256 KiB stays in the cache, and has no use for a backlog.
+const backlog_from = (256 << 10) / block.bytes
 
 type Slot = Int where 0 <= it < backlog_size
 
@@ -50,28 +48,12 @@ inline fn Backlog.has_any_for(self, index: Size) -> Bool {
   found
 }
 
-// Returns how many blocks a list should have room for, to hold this many.
-//
-// In a large table, a query is about a tenth faster if the blocks are in huge pages. Stet's
-// allocator only makes sure of those for a list of over 32 MB, since a smaller one may reuse pages
-// that were freed. The room that's never filled takes at most 2 MB of memory, but all of it counts
-// against an enforced limit. So a table that could fit in a scanner's 16 MB gets none.
-pub fn room_for(count: sizing.BlockCount) -> Size {
-  if count > 16 * megabyte { max(count, 33 * megabyte) } else { count }
-}
-
-// Returns the room to have when only some of the blocks have arrived, and the rest may never come.
-// Up to 32 MB are taken on trust, and after that the room doubles as it's filled.
-pub fn room_so_far(arrived: sizing.BlockCount, count: sizing.BlockCount) -> Size {
-  room_for(min(count, max(32 * megabyte, 1 << (arrived - 1).bit_width())))
-}
-
 pub fn Table.empty(count: sizing.BlockCount, probes: Probes) -> Table {
   claim result.block_count() == count and result.probes() == probes
   claim result.is_empty()
 
   // The system supplies the pages of a large list of zeros as they're first used.
-  var blocks = List.filled(room_for(count), block.empty)
+  var blocks = List.filled(room.to_hold(count), block.empty)
   blocks.truncate(count)
   Table.new(blocks, probes)
 }

@@ -45,7 +45,7 @@ test "only a large table has a backlog, and its hashes are found as they pass th
 }
 
 test "spare room doesn't count as blocks" {
-  count = each(1, 16 * megabyte + 1)
+  count = each(1, room.scanner_memory + 1)
   expect Table.empty(count, 6).block_count() == count
 }
 
