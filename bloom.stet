@@ -98,9 +98,7 @@ pub spec fn Filter.is_union_of(self, first: Filter, second: Filter) -> Bool {
 }
 
 // Whether the filter has every bit that the other has.
-pub spec fn Filter.has_all_of(self, other: Filter) -> Bool {
-  @bits.has_all_of(other.bits, other.bits.block_count())
-}
+pub spec fn Filter.has_all_of(self, other: Filter) -> Bool { @bits.has_all_of(other.bits) }
 
 // Whether the filter has the size and the bits that `before` has, and the update's bits, and no
 // others.
@@ -235,17 +233,22 @@ pub simd fn Filter.might_contain_each(self, labels: [Fingerprint], edit answers:
   claim never panics
   claim never allocates
 
-  if @bits.is_simple() {
-    answer_each(@bits, labels, edit answers, is_simple: true)
+  if @bits.is_branch_free() {
+    answer_each(@bits, labels, edit answers, is_branch_free: true)
   } else {
-    answer_each(@bits, labels, edit answers, is_simple: false)
+    answer_each(@bits, labels, edit answers, is_branch_free: false)
   }
 }
 
-// Each caller gets its own copy of these loops, with `is_simple` folded in.
-inline fn answer_each(bits: Table, labels: [Fingerprint], edit answers: [Bool], is_simple: Bool) {
+// Each caller gets its own copy of these loops, with `is_branch_free` folded in.
+inline fn answer_each(
+  bits: Table,
+  labels: [Fingerprint],
+  edit answers: [Bool],
+  is_branch_free: Bool,
+) {
   require answers.size == labels.size
-  proved require is_simple == bits.is_simple()
+  proved require is_branch_free == bits.is_branch_free()
 
   for i in 0..min(lookahead, labels.size) { bits.fetch(labels[i].hashed) }
 
@@ -254,20 +257,20 @@ inline fn answer_each(bits: Table, labels: [Fingerprint], edit answers: [Bool], 
     invariant every done in 0..i { answers[done] == bits.holds(labels[done].hashed) }
 
     bits.fetch(labels[i + lookahead].hashed)
-    answers[i] = answer(bits, labels[i], is_simple)
+    answers[i] = answer(bits, labels[i], is_branch_free)
   }
 
   for i in tail..labels.size {
     invariant every done in 0..i { answers[done] == bits.holds(labels[done].hashed) }
 
-    answers[i] = answer(bits, labels[i], is_simple)
+    answers[i] = answer(bits, labels[i], is_branch_free)
   }
 }
 
-inline fn answer(bits: Table, label: Fingerprint, is_simple: Bool) -> Bool {
-  proved require is_simple == bits.is_simple()
+inline fn answer(bits: Table, label: Fingerprint, is_branch_free: Bool) -> Bool {
+  proved require is_branch_free == bits.is_branch_free()
 
-  if is_simple { bits.has_when_simple(label.hashed) } else { bits.has(label.hashed) }
+  if is_branch_free { bits.has_branch_free(label.hashed) } else { bits.has(label.hashed) }
 }
 
 // Returns the memory that the filter's bits take.

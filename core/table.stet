@@ -189,11 +189,11 @@ pub inline fn Table.has_when_settled(self, hash: u64) -> Bool {
   block.has(@blocks[@index_of(hash)], hash, @prober)
 }
 
-// Whether a query can be answered without a branch.
-pub inline fn Table.is_simple(self) -> Bool { @is_settled() and @prober.has_one_round() }
+// Whether a query needs no branch: no label is waiting, and one round makes all of the probes.
+pub inline fn Table.is_branch_free(self) -> Bool { @is_settled() and @prober.has_one_round() }
 
-pub inline fn Table.has_when_simple(self, hash: u64) -> Bool {
-  proved require @is_simple()
+pub inline fn Table.has_branch_free(self, hash: u64) -> Bool {
+  proved require @is_branch_free()
   claim result == @holds(hash)
 
   proof block.holds_by_bits(@blocks[@index_of(hash)], hash, @probes())
@@ -271,9 +271,9 @@ pub simd fn Table.merge(edit self, other: Table) {
   }
 }
 
-// Whether the table has every bit that the other has, in the blocks before `end`.
-pub spec fn Table.has_all_of(self, other: Table, end: Int) -> Bool {
-  every index in 0..end {
+// Whether the table has every bit that the other has.
+pub spec fn Table.has_all_of(self, other: Table) -> Bool {
+  every index in 0..other.blocks.size {
     every at: u32 {
       if other.is_set(index, at) { @is_set(index, at) }
     }
@@ -283,7 +283,7 @@ pub spec fn Table.has_all_of(self, other: Table, end: Int) -> Bool {
 // Whether the table has every bit that the other has.
 pub simd fn Table.covers(self, other: Table) -> Bool {
   require @matches(other)
-  claim result == @has_all_of(other, @block_count())
+  claim result == @has_all_of(other)
 
   for index in 0..@block_count() {
     lacking = block.without(other.block_at(index), @block_at(index))

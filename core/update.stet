@@ -66,7 +66,7 @@ pub type Update { pub readonly stamps: Stamps, block_count: BlockCount, form: Fo
 
 pub fn make(earlier: Table, later: Table) -> List<u8> fails MakeError {
   claim (fails :mismatched) == not earlier.has_shape_of(later)
-  claim succeeds == (earlier.has_shape_of(later) and later.has_all_of(earlier, later.block_count()))
+  claim succeeds == (earlier.has_shape_of(later) and later.has_all_of(earlier))
   claim if succeeds {
     is_sound(result)
       and result.size <= 48 + 64 * later.block_count()

@@ -79,7 +79,7 @@ pub spec fn turns(input: [u8], before: Table, after: Table) -> Bool {
 
 // The later table's blocks turn any table that it covers into it.
 proof fn blocks_turn(body: [u8], earlier: Table, later: Table) {
-  require earlier.has_shape_of(later), later.has_all_of(earlier, later.block_count())
+  require earlier.has_shape_of(later), later.has_all_of(earlier)
   require body.size == 64 * later.block_count()
   require every index in 0..later.block_count() {
     saved.has_block(body, index, later.block_at(index))
@@ -90,7 +90,7 @@ proof fn blocks_turn(body: [u8], earlier: Table, later: Table) {
 
 // So do patches for just its new bits.
 proof fn patches_turn(body: [u8], found: [patch.Patch], earlier: Table, later: Table) {
-  require earlier.has_shape_of(later), later.has_all_of(earlier, later.block_count())
+  require earlier.has_shape_of(later), later.has_all_of(earlier)
   require body.size == 16 * found.size, every n, one in found { patch.read(body, n) == one }
   require every index in 0..later.block_count() {
     every at: u32 {
