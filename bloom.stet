@@ -9,6 +9,8 @@
 
 pub module
 
+part bloom_proofs, bloom_tuning
+
 import ./core/block
 import ./core/hash
 import ./core/saved
@@ -19,100 +21,13 @@ import ./core/update { Update }
 // How many bits each label sets, from 1 to 32.
 pub type Probes = block.Probes
 
-// Why a saved filter was refused.
-pub type LoadError = saved.LoadError
-
-// Why no filter could be planned.
-pub type PlanError = bad_rate | out_of_reach
-
-PlanError is Shown {
-  fn text(self) -> Text {
-    match self {
-      :bad_rate => "a false alarm rate has to be above 0 and below 1"
-      :out_of_reach => "no filter can hold that many labels at so low a false alarm rate"
-    }
-  }
-}
-
-// Why no update could be made.
-pub type MakeError = update.MakeError
-
-// Why an update was refused.
-pub type UpdateError = update.UpdateError
-
 // The answer to an update that wasn't refused: `:applied` or `:already_current`.
 pub type Outcome = update.Outcome
 
 // The stamps that an update takes a filter between: its `start` and its `end`.
 pub type Stamps = update.Stamps
 
-// Why a merge was refused. Two filters *match* if they have the same size and the same number of
-// probes, whatever was planned.
-pub type MergeError = | mismatched
-
-MergeError is Shown {
-  fn text(self) -> Text { "the filters differ in their size or their number of probes" }
-}
-
-// Why no half-size copy could be made.
-pub type HalveError = | too_small
-
-HalveError is Shown {
-  fn text(self) -> Text { "a filter of one block is too small to halve" }
-}
-
 pub type Filter { bits: Table, pub readonly probes: Probes } where probes == bits.probes()
-
-fn Filter.of(take bits: Table) -> Filter {
-  probes = bits.probes()
-  Filter { bits, probes }
-}
-
-// Whether the filter reports a label as possibly present.
-pub spec fn Filter.reports(self, label: Fingerprint) -> Bool { @bits.holds(label.hashed) }
-
-// Whether the filter has the size and the bits that `before` has, and these labels' own bits, and
-// no others. A bit counts as soon as its label is added, even if that's still in the backlog.
-pub spec fn Filter.is_with(self, before: Filter, labels: [Fingerprint]) -> Bool {
-  @bits.has_shape_of(before.bits) and every index in 0..@bits.block_count() {
-    every at: u32 {
-      @bits.is_set(index, at)
-        == (before.bits.is_set(index, at)
-          or any label in labels { before.bits.picks(label.hashed, index, at) })
-    }
-  }
-}
-
-// Whether the filters have the same size and the same bits, backlog or not. No call can tell two
-// such filters apart: see `alike_if_same`, and `stay_the_same` in proved.stet.
-pub spec fn Filter.is_same_as(self, other: Filter) -> Bool { @bits.is_same_as(other.bits) }
-
-// Whether the filters have the same size and the same number of probes.
-pub spec fn Filter.matches(self, other: Filter) -> Bool {
-  @size_in_bytes() == other.size_in_bytes() and @probes == other.probes
-}
-
-// Whether the filter matches both of these, and has the bits that either has, and no others.
-pub spec fn Filter.is_union_of(self, first: Filter, second: Filter) -> Bool {
-  @bits.is_union_of(first.bits, second.bits)
-}
-
-// Whether the filter has every bit that the other has.
-pub spec fn Filter.has_all_of(self, other: Filter) -> Bool { @bits.has_all_of(other.bits) }
-
-// Whether the filter has the size and the bits that `before` has, and the update's bits, and no
-// others.
-pub spec fn Filter.is_updated(self, before: Filter, input: [u8]) -> Bool {
-  update.turns(input, before.bits, @bits)
-}
-
-// Whether the filter has the other's probes and half of its blocks, rounded up. Its block n has the
-// bits of the other's blocks 2n and 2n + 1, and of 2n - 1 if those are odd in number, and no
-// others.
-pub spec fn Filter.is_half_of(self, whole: Filter) -> Bool { @bits.is_half_of(whole.bits) }
-
-// Whether no bit is set.
-pub spec fn Filter.is_empty(self) -> Bool { @bits.is_empty() }
 
 // Makes an empty filter that keeps to a false alarm rate, such as 0.01 for 1%, until it holds
 // `capacity` different labels. It reserves all of its memory now, and the program stops if there
@@ -141,11 +56,6 @@ pub fn bytes_needed(capacity: Size, false_alarm_rate: F64) -> Size fails PlanErr
   plan(capacity, false_alarm_rate).blocks * block.bytes
 }
 
-fn plan(capacity: Size, false_alarm_rate: F64) -> Shape fails PlanError {
-  if not (0.0 < false_alarm_rate < 1.0) { fail :bad_rate }
-  sizing.smallest_shape(capacity, false_alarm_rate) else fail :out_of_reach
-}
-
 // Adds a label. Past the filter's capacity this still works, but false alarms grow more common.
 pub inline fn Filter.add(edit self, label: [u8]) {
   claim @is_with(old self, [Fingerprint.of(label)])
@@ -160,13 +70,6 @@ pub inline fn Filter.add(edit self, label: [u8]) {
   add_hash(edit @bits, hash.of(label))
 }
 
-// Only this part needs vectors. The hash is faster in the caller's own loop.
-simd fn add_hash(edit bits: Table, hashed: u64) {
-  claim bits.holds(hashed) and bits.is_with(old bits, hashed)
-
-  bits.add(hashed)
-}
-
 // Returns false only if the label was never added.
 pub inline fn Filter.might_contain(self, label: [u8]) -> Bool {
   claim result == @reports(Fingerprint.of(label))
@@ -174,21 +77,6 @@ pub inline fn Filter.might_contain(self, label: [u8]) -> Bool {
   claim never allocates
 
   if @bits.is_settled() { ask_settled(@bits, label) } else { ask(@bits, label) }
-}
-
-// The fewer instructions a query has, the more of them can wait for memory at once. So a table that
-// has no backlog gets a function of its own, which needs no stack frame.
-simd fn ask_settled(bits: Table, label: [u8]) -> Bool {
-  proved require bits.is_settled()
-  claim result == bits.holds(Fingerprint.of(label).hashed)
-
-  bits.has_when_settled(hash.of_by_size(label))
-}
-
-simd fn ask(bits: Table, label: [u8]) -> Bool {
-  claim result == bits.holds(Fingerprint.of(label).hashed)
-
-  bits.has(hash.of_by_size(label))
 }
 
 // A label's hash, for the calls that take many labels at once. It suits any filter.
@@ -200,9 +88,6 @@ pub inline fn Fingerprint.of(label: [u8]) -> Fingerprint {
 
   Fingerprint { hashed: hash.of(label) }
 }
-
-// A large filter's time goes on waiting for memory, so a batch fetches this many blocks ahead.
-const lookahead = 48
 
 // Adds each label, as `add` would.
 pub simd fn Filter.add_each(edit self, labels: [Fingerprint]) {
@@ -240,39 +125,6 @@ pub simd fn Filter.might_contain_each(self, labels: [Fingerprint], edit answers:
   }
 }
 
-// Each caller gets its own copy of these loops, with `is_branch_free` folded in.
-inline fn answer_each(
-  bits: Table,
-  labels: [Fingerprint],
-  edit answers: [Bool],
-  is_branch_free: Bool,
-) {
-  require answers.size == labels.size
-  proved require is_branch_free == bits.is_branch_free()
-
-  for i in 0..min(lookahead, labels.size) { bits.fetch(labels[i].hashed) }
-
-  tail = max(labels.size - lookahead, 0)
-  for i in 0..tail {
-    invariant every done in 0..i { answers[done] == bits.holds(labels[done].hashed) }
-
-    bits.fetch(labels[i + lookahead].hashed)
-    answers[i] = answer(bits, labels[i], is_branch_free)
-  }
-
-  for i in tail..labels.size {
-    invariant every done in 0..i { answers[done] == bits.holds(labels[done].hashed) }
-
-    answers[i] = answer(bits, labels[i], is_branch_free)
-  }
-}
-
-inline fn answer(bits: Table, label: Fingerprint, is_branch_free: Bool) -> Bool {
-  proved require is_branch_free == bits.is_branch_free()
-
-  if is_branch_free { bits.has_branch_free(label.hashed) } else { bits.has(label.hashed) }
-}
-
 // Returns the memory that the filter's bits take.
 pub fn Filter.size_in_bytes(self) -> Size { @bits.block_count() * block.bytes }
 
@@ -282,31 +134,6 @@ pub fn Filter.current_false_alarm_rate(self) -> F64 {
   var total = 0.0
   for index in 0..@bits.block_count() { total += block.match_rate(@bits.block_at(index), @probes) }
   total / F64(@bits.block_count())
-}
-
-pub spec fn Filter.is_saved_as(self, input: [u8]) -> Bool { saved.stores(input, @bits) }
-
-// Two filters that have the same saved form are the same.
-pub proof fn same_if_saved_alike(first: Filter, second: Filter, input: [u8]) {
-  require first.is_saved_as(input), second.is_saved_as(input)
-  claim first.is_same_as(second)
-  claim every label: Fingerprint { first.reports(label) == second.reports(label) }
-
-  saved.is_unambiguous(input, first.bits, second.bits)
-}
-
-// Two filters that are the same report the same labels, describe themselves alike, and are saved as
-// the same bytes.
-pub proof fn alike_if_same(first: Filter, second: Filter) {
-  require first.is_same_as(second)
-  claim every label: Fingerprint { first.reports(label) == second.reports(label) }
-  claim first.probes == second.probes and first.size_in_bytes() == second.size_in_bytes()
-  claim identical(first.current_false_alarm_rate(), second.current_false_alarm_rate())
-  claim first.to_bytes() == second.to_bytes()
-  claim first.stamp() == second.stamp()
-
-  table.same_blocks(first.bits, second.bits)
-  saved.is_unique(first.to_bytes(), second.to_bytes(), first.bits, second.bits)
 }
 
 // Returns the filter's saved form, which is the same on every machine.
@@ -325,9 +152,6 @@ pub fn Filter.from_bytes(input: [u8]) -> Filter fails LoadError {
 
   Filter.of(saved.decode(input))
 }
-
-// `save` and `load` work on 256 KB at a time, which stays in the cache.
-const piece_blocks = 4096
 
 // Passes the saved form to `write` in pieces, and so takes half the memory that `to_bytes` does.
 //
@@ -483,4 +307,50 @@ pub fn Filter.half_size_copy(self) -> Filter fails HalveError {
 
   if @bits.block_count() == 1 { fail :too_small }
   Filter.of(@bits.halved())
+}
+
+// Why no filter could be planned.
+pub type PlanError = bad_rate | out_of_reach
+
+PlanError is Shown {
+  fn text(self) -> Text {
+    match self {
+      :bad_rate => "a false alarm rate has to be above 0 and below 1"
+      :out_of_reach => "no filter can hold that many labels at so low a false alarm rate"
+    }
+  }
+}
+
+// Why a saved filter was refused.
+pub type LoadError = saved.LoadError
+
+// Why a merge was refused. Two filters *match* if they have the same size and the same number of
+// probes, whatever was planned.
+pub type MergeError = | mismatched
+
+MergeError is Shown {
+  fn text(self) -> Text { MakeError.mismatched.text() }
+}
+
+// Why no update could be made.
+pub type MakeError = update.MakeError
+
+// Why an update was refused.
+pub type UpdateError = update.UpdateError
+
+// Why no half-size copy could be made.
+pub type HalveError = | too_small
+
+HalveError is Shown {
+  fn text(self) -> Text { "a filter of one block is too small to halve" }
+}
+
+fn Filter.of(take bits: Table) -> Filter {
+  probes = bits.probes()
+  Filter { bits, probes }
+}
+
+fn plan(capacity: Size, false_alarm_rate: F64) -> Shape fails PlanError {
+  if not (0.0 < false_alarm_rate < 1.0) { fail :bad_rate }
+  sizing.smallest_shape(capacity, false_alarm_rate) else fail :out_of_reach
 }

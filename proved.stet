@@ -54,8 +54,8 @@ pub fn loads_with_the_same_answers(filter: Filter, label: [u8]) -> Bool {
 // One call that adds labels.
 pub type Addition = single(List<u8>) | batch(List<Fingerprint>)
 
-fn make(addition: Addition, edit filter: Filter) {
-  match addition {
+fn Addition.add_to(self, edit filter: Filter) {
+  match self {
     :single(label) => filter.add(label)
     :batch(labels) => filter.add_each(labels)
   }
@@ -74,8 +74,8 @@ pub fn stay_the_same(take one: Filter, take other: Filter, later: [Addition], la
   for addition in later {
     invariant first.is_same_as(second)
 
-    make(addition, edit first)
-    make(addition, edit second)
+    addition.add_to(edit first)
+    addition.add_to(edit second)
   }
 
   proof bloom.alike_if_same(first, second)
@@ -275,7 +275,7 @@ pub fn can_update_after(start: Filter, later: [Addition]) -> Bool {
   for addition in later {
     invariant office.matches(start) and office.has_all_of(start)
 
-    make(addition, edit office)
+    addition.add_to(edit office)
   }
 
   stamps = bloom.update_stamps(bloom.make_update(start, office))

@@ -50,3 +50,8 @@ test "filters that don't match aren't merged" {
   expect receiver.merge(giver) fails :mismatched
   expect receiver == start
 }
+
+test "a refused merge says why" {
+  expect "{bloom.MergeError.mismatched}"
+    == "the filters differ in their size or their number of probes"
+}
