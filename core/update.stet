@@ -25,6 +25,14 @@ const version: u16 = 1
 const header_size = 40
 const checksum_size = 8
 
+// Where each of the header's numbers starts.
+const version_at = 4
+const form_at = 6
+const block_count_at = 8
+const start_stamp_at = 16
+const end_stamp_at = 24
+const body_size_at = 32
+
 // Why no update could be made.
 pub type MakeError = mismatched | loses_labels
 
@@ -80,25 +88,31 @@ pub fn make(earlier: Table, later: Table) -> List<u8> fails MakeError {
   if not later.covers(earlier) { fail :loses_labels }
 
   count = later.block_count()
-  patches = patch.between(earlier, later, limit: count * block.bytes / patch.bytes)
-  body_size = if patches is some(found) { found.size * patch.bytes } else { count * block.bytes }
-  var output = List.filled(header_size + body_size + checksum_size, u8(0))
-  edit body = output[header_size..header_size + body_size]
-  match patches {
-    some(found) => {
-      patch.write_all(found, edit body)
-      proof patches_turn(body, found, earlier, later)
+  stamps = Stamps { start: saved.checksum_of(earlier), end: saved.checksum_of(later) }
+  match patch.between(earlier, later, limit: count * block.bytes / patch.bytes) {
+    some(patches) => {
+      var output = blank(body_size: patches.size * patch.bytes)
+      patch.write_all(patches, edit body_of(edit output))
+      proof patches_turn(body_in(output), patches, earlier, later)
+      frame(edit output, :patches, count, stamps)
+      output
     }
     none => {
-      saved.write_blocks(later, 0, edit body)
-      proof blocks_turn(body, earlier, later)
+      var output = blank(body_size: count * block.bytes)
+      saved.write_blocks(later, 0, edit body_of(edit output))
+      proof blocks_turn(body_in(output), earlier, later)
+      frame(edit output, :blocks, count, stamps)
+      output
     }
   }
+}
 
-  form: Form = if patches is none { :blocks } else { :patches }
-  stamps = Stamps { start: saved.checksum_of(earlier), end: saved.checksum_of(later) }
-  frame(edit output, form, count, stamps)
-  output
+fn blank(body_size: Size) -> List<u8> { List.filled(header_size + body_size + checksum_size, 0) }
+
+fn body_of(whole: [u8]) -> edit [u8] {
+  require whole.size >= header_size + checksum_size
+
+  whole[header_size..whole.size - checksum_size]
 }
 
 // Writes the header and the checksum around a body that's already in place.
@@ -111,12 +125,12 @@ fn frame(edit output: [u8], form: Form, block_count: BlockCount, stamps: Stamps)
 
   end = output.size - checksum_size
   output[..magic.size].copy_from(magic)
-  output.store_le16(4, version)
-  output.store_le16(6, u16(Int(form)))
-  output.store_le64(8, u64(block_count))
-  output.store_le64(16, stamps.start)
-  output.store_le64(24, stamps.end)
-  output.store_le64(32, u64(end - header_size))
+  output.store_le16(version_at, version)
+  output.store_le16(form_at, u16(Int(form)))
+  output.store_le64(block_count_at, u64(block_count))
+  output.store_le64(start_stamp_at, stamps.start)
+  output.store_le64(end_stamp_at, stamps.end)
+  output.store_le64(body_size_at, u64(end - header_size))
   output.store_le64(end, crc.crc64(0, output[..end]))
 }
 
@@ -128,20 +142,20 @@ pub fn Update.read(input: [u8]) -> Update fails UpdateError {
 
   if not input.starts_with(magic) and not magic.bytes.starts_with(input) { fail :not_an_update }
   if input.size < header_size + checksum_size { fail :truncated }
-  if input.load_le16(4) != version { fail :unknown_version(input.load_le16(4)) }
+  if input.load_le16(version_at) != version { fail :unknown_version(input.load_le16(version_at)) }
 
   end = input.size - checksum_size
-  body = input[header_size..end]
-  if body.size < input.load_le64(32) { fail :truncated }
-  if body.size > input.load_le64(32) { fail :damaged }
+  body = body_of(input)
+  if body.size < input.load_le64(body_size_at) { fail :truncated }
+  if body.size > input.load_le64(body_size_at) { fail :damaged }
   if input.load_le64(end) != crc.crc64(0, input[..end]) { fail :damaged }
 
   // The checksum doesn't stop an edit that was made on purpose.
-  form = Form.all.get(input.load_le16(6)) else fail :damaged
-  block_count = BlockCount.of(input.load_le64(8)) else fail :damaged
+  form = Form.all.get(input.load_le16(form_at)) else fail :damaged
+  block_count = BlockCount.of(input.load_le64(block_count_at)) else fail :damaged
   if not fits(body, form, block_count) { fail :damaged }
 
-  stamps = Stamps { start: input.load_le64(16), end: input.load_le64(24) }
+  stamps = Stamps { start: input.load_le64(start_stamp_at), end: input.load_le64(end_stamp_at) }
   Update { stamps, block_count, form, body }
 }
 
@@ -174,29 +188,42 @@ pub fn Update.apply_to(self, edit bits: Table) -> Outcome fails UpdateError {
   if stamp != @stamps.start or bits.block_count() != @block_count { fail :out_of_step }
 
   match @form {
-    // The blocks are merged and not copied, so that not even an edited update can clear a bit.
-    :blocks => for index in 0..@block_count {
-      invariant bits.has_shape_of(old bits) and every i in 0..@block_count {
-        every at: u32 {
-          bits.is_set(i, at)
-            == ((old bits).is_set(i, at) or (i < index and blocks_set(@body, i, at)))
-        }
-      }
-
-      bits.set_bits(index, saved.read_block(@body, index))
-    }
-    :patches => for n in 0..@body.size / patch.bytes {
-      // The table has gained just the bits of the patches so far.
-      invariant bits.has_shape_of(old bits) and every i in 0..@block_count {
-        every at: u32 {
-          bits.is_set(i, at) == ((old bits).is_set(i, at) or patches_set(@body, n, i, at))
-        }
-      }
-
-      one = patch.read(@body, n)
-      bits.set_bits(Int(one.index), one.to_block())
-    }
+    :blocks => @merge_blocks(edit bits)
+    :patches => @merge_patches(edit bits)
   }
 
   :applied
+}
+
+// The blocks are merged and not copied, so that not even an edited update can clear a bit.
+fn Update.merge_blocks(self, edit bits: Table) {
+  require @form is :blocks, bits.block_count() == @block_count
+  claim body_turns(@body, :blocks, old bits, bits)
+
+  for index in 0..@block_count {
+    invariant bits.has_shape_of(old bits) and every i in 0..@block_count {
+      every at: u32 {
+        bits.is_set(i, at) == ((old bits).is_set(i, at) or (i < index and blocks_set(@body, i, at)))
+      }
+    }
+
+    bits.set_bits(index, saved.read_block(@body, index))
+  }
+}
+
+fn Update.merge_patches(self, edit bits: Table) {
+  require @form is :patches, bits.block_count() == @block_count
+  claim body_turns(@body, :patches, old bits, bits)
+
+  for n in 0..@body.size / patch.bytes {
+    // The table has gained just the bits of the patches so far.
+    invariant bits.has_shape_of(old bits) and every i in 0..@block_count {
+      every at: u32 {
+        bits.is_set(i, at) == ((old bits).is_set(i, at) or patches_set(@body, n, i, at))
+      }
+    }
+
+    one = patch.read(@body, n)
+    bits.set_bits(Int(one.index), one.to_block())
+  }
 }
