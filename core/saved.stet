@@ -161,31 +161,6 @@ pub fn decode(input: [u8]) -> Table fails LoadError {
 // Returns where a block starts in the saved form.
 inline fn offset_of(index: Size) -> Int { header_size + index * block.bytes }
 
-// Returns the checksum that `encode` would end with. It only needs 4 KB, on the stack.
-pub fn checksum_of(bits: Table) -> u64 {
-  spec whole = encode(bits)
-  claim result == whole.load_le64(whole.size - 8)
-
-  header = header_of(bits)
-  prove header[..] == whole[..header_size]
-
-  count = bits.block_count()
-  var checksum = crc.crc64(0, header), first: Size = 0
-  var buffer = [u8(0); summed_blocks * block.bytes]
-  while first < count {
-    invariant first <= count and checksum == crc.crc64_of(0, whole[..offset_of(first)])
-
-    end = min(first + summed_blocks, count)
-    edit piece = buffer[..(end - first) * block.bytes]
-    write_blocks(bits, first, edit piece)
-    proof is_part_of_whole(whole, bits, first, end, piece)
-    checksum = crc.crc64(checksum, piece)
-    first = end
-  }
-
-  checksum
-}
-
 // A claim can't name a parameter's calls, so `write` is only ever called through here. `_at` says
 // where the piece belongs, for those claims.
 inline fn write_piece<E>(_at: Size, piece: [u8], write: fn([u8]) fails E) fails E { write(piece) }
@@ -206,18 +181,39 @@ pub fn encode_in_pieces<E>(bits: Table, piece_blocks: Size, write: fn([u8]) fail
 
   claim if succeeds { has_written(whole.size) } except [write]
 
+  count = bits.block_count()
+  var buffer = List.filled(min(piece_blocks, count) * block.bytes, u8(0))
+  checksum = write_and_sum(bits, edit buffer, write)
+  prove checksum.le_bytes()[..] == whole[offset_of(count)..]
+  write_piece(offset_of(count), checksum.le_bytes(), write)
+}
+
+// Returns the checksum that `encode` would end with. It only needs 4 KiB, on the stack.
+pub fn checksum_of(bits: Table) -> u64 {
+  spec whole = encode(bits)
+  claim result == whole.load_le64(whole.size - 8)
+
+  var buffer = [u8(0); summed_blocks * block.bytes]
+  write_and_sum(bits, edit buffer, _ => {})
+}
+
+// Passes the header to `write`, and then the blocks, a buffer at a time. Returns their checksum.
+inline fn write_and_sum<E>(bits: Table, edit buffer: [u8], write: fn([u8]) fails E) -> u64 fails E {
+  require buffer.size >= block.bytes
+  spec whole = encode(bits)
+  claim if succeeds { result == whole.load_le64(whole.size - 8) }
+
   header = header_of(bits)
   prove header[..] == whole[..header_size]
   write_piece(0, header, write)
 
   count = bits.block_count()
   var checksum = crc.crc64(0, header), first: Size = 0
-  var buffer = List.filled(min(piece_blocks, count) * block.bytes, u8(0))
   while first < count {
     invariant first <= count and has_written(offset_of(first))
     invariant checksum == crc.crc64_of(0, whole[..offset_of(first)])
 
-    end = min(first + piece_blocks, count)
+    end = min(first + buffer.size / block.bytes, count)
     edit piece = buffer[..(end - first) * block.bytes]
     write_blocks(bits, first, edit piece)
     proof is_part_of_whole(whole, bits, first, end, piece)
@@ -227,8 +223,7 @@ pub fn encode_in_pieces<E>(bits: Table, piece_blocks: Size, write: fn([u8]) fail
     first = end
   }
 
-  prove checksum.le_bytes()[..] == whole[offset_of(count)..]
-  write_piece(offset_of(count), checksum.le_bytes(), write)
+  checksum
 }
 
 // Fills the piece with the bytes at an offset. `read_at` is only ever called through here.
