@@ -15,6 +15,7 @@ fn main() {
   check(half.stamp() == 17122050813612047386, "the copy has another stamp")
   check(reported(half, 1, added) == added, "the copy missed a label")
   check(reported(half, added + 1, added + 1_000_000) == 16, "the copy has other false alarms")
+  check(half.current_false_alarm_rate() <= 0.01, "the copy is too full to send")
 
   // The copy has an odd number of blocks.
   quarter = half.half_size_copy()
