@@ -93,7 +93,7 @@ bench/day.stet adds ten million labels, saves and loads the filter, and asks abo
 | 1% | 1.4 s | 23 ns | 18 ns | 35 ns | 14 ns | 11 ms |
 | 0.01% | 1.7 s | 28 ns | 27 ns | 39 ns | 16 ns | 25 ms |
 
-The day peaks at 28 MiB with `save` and `load`, and at 55 MiB with `to_bytes` and `from_bytes`. The two filters take 9.9 and 22.1 bits a label, and bench/main.stet measures their rates as 0.997% and 0.0098%. bench/updates.stet times the other calls.
+The day peaks at 28 MiB with `save` and `load`, and at 55 MiB with `to_bytes` and `from_bytes`. The two filters take 9.9 and 22.1 bits a label, and bench/main.stet measures their rates as 0.997% and 0.0098%. bench/updates.stet and bench/halving.stet time the other calls.
 
 ## What's proved
 These rules count a label from the moment that it's added. proved.stet has those that span several calls.

@@ -1,7 +1,8 @@
 // Checks that a stamp, a merge, a short update and halving each take under a tenth of a second. The
 // longest update has no time limit.
 
-import /bench/updates { time_halving, time_keeping_in_step }
+import /bench/halving { time_halving }
+import /bench/updates { time_keeping_in_step }
 import ./checks { check }
 
 fn main() {
