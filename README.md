@@ -16,7 +16,7 @@ fn main() {
   filter = Filter.from_bytes(saved)
   if filter.might_contain("RR123456785GB") { Console.print("Ask.") }  // Ask.
 
-  // With many labels at hand, a batch is about twice as fast.
+  // With many labels at hand, asking in a batch is about twice as fast.
   labels = ["RR123456785GB", "RR000000014GB"]
   var answers = List.filled(labels.size, false)
   filter.might_contain_each(labels.map(label => Fingerprint.of(label)), edit answers)
@@ -71,7 +71,7 @@ Up to the capacity, the rate stays near or below the target. Check `current_fals
 These limits count memory that's only reserved, too.
 - A plan or an input that doesn't fit in memory stops the program, so check `bytes_needed` or the input's size first.
 - Making a filter of up to 16 MiB, or loading it in pieces, takes at most 1 MiB more than its size. `from_bytes` needs room for the saved bytes too.
-- A larger filter reserves at least 33 MiB, which gets it huge pages on Linux. It may use up to 2 MiB more than its size.
+- A larger filter reserves at least 33 MiB, and may use up to 2 MiB more than its size. That gets it huge pages on Linux, which a smaller one may not get.
 - Making an update takes at most twice its size plus 1 MiB, beside the two filters.
 - Within an enforced 16 MiB, a scanner can load its copy in pieces and apply an update of a thousand labels. That's for ten million labels at 0.01%, whose copy has 13,788,736 bytes. Its own labels have to fit as well.
 
@@ -86,14 +86,14 @@ These limits count memory that's only reserved, too.
 - Stet can't ask for aligned memory, so in a filter of a few KiB a block may lie across two cache lines.
 
 ## Measured speed
-bench/day.stet adds ten million labels, saves and loads the filter, and asks about fifty million, half singly and half in batches. These are the medians of seven runs on one core of a shared virtual server with AVX-512, where times vary by about a third.
+bench/day.stet adds ten million labels, saves and loads the filter, and asks about fifty million, half singly and half in batches. These are the medians of seven runs on one core of a shared virtual server with AVX-512, where one run may take twice as long as another. They leave out making the labels.
 
 | Target | The day | An add, singly | In a batch | A query, singly | In a batch | Saving and loading |
 |-|-|-|-|-|-|-|
-| 1% | 1.4 s | 23 ns | 18 ns | 35 ns | 14 ns | 11 ms |
-| 0.01% | 1.7 s | 28 ns | 27 ns | 39 ns | 16 ns | 25 ms |
+| 1% | 1.1 s | 17 ns | 16 ns | 26 ns | 9 ns | 11 ms |
+| 0.01% | 1.4 s | 23 ns | 24 ns | 32 ns | 12 ns | 18 ms |
 
-The day peaks at 28 MiB with `save` and `load`, and at 55 MiB with `to_bytes` and `from_bytes`. The two filters take 9.9 and 22.1 bits a label, and bench/main.stet measures their rates as 0.997% and 0.0098%. bench/updates.stet and bench/halving.stet time the other calls.
+The day peaks at 29 MiB with `save` and `load`, and at 55 MiB with `to_bytes` and `from_bytes`. The two filters take 9.9 and 22.1 bits a label, and bench/main.stet measures their rates as 0.997% and 0.0098%. bench/updates.stet and bench/halving.stet time the other calls.
 
 ## What's proved
 These rules count a label from the moment that it's added. proved.stet has those that span several calls.
@@ -120,7 +120,8 @@ Merging, updating and halving:
 - If an update can be made between two filters, one can be made between their half-size copies.
 
 Panics and allocation:
-- Planning, adding, checking, saving, loading, merging, stamping, updating and halving never panic. The exception is `answers`, which has to be as long as its batch. That's checked on every call.
+- Planning, adding, checking, merging, stamping, updating and halving never panic, provided that `answers` is as long as its batch. That length is checked on every call.
+- Saving and loading have no panic of their own, whatever the input is, and whatever `write` and `read_at` return.
 - Adding, checking, `merge`, `stamp` and `apply` allocate nothing. That's checked in this package's native build, and not again in yours.
 
 The proofs suppose that memory and time don't run out, and rely on the claims of Stet's library, such as its CRC. They take the code's word for which bits are a label's own. They follow bytes as far as your `write`, and not to the disk. What `Filter.load` accepts is proved for bytes in memory, and for a readable file that doesn't change meanwhile. Another `read_at` has to give the bytes at the offset that it's asked for.
